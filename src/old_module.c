@@ -1,0 +1,50 @@
+// The C side of old_module.stet. It only converts between Stet's types and the old module's.
+// files: legacy
+// cc: -Ilegacy legacy/labeltpl.c
+#include <stdlib.h>
+#include "labeltpl.h"
+#include "stet.h"
+
+static const char unit_letters[] = {
+    [Unit_dots] = 'd', [Unit_tenth_mm] = 'm', [Unit_hundredth_inch] = 'i'};
+static const char align_letters[] = {[Align_left] = 'l', [Align_center] = 'c', [Align_right] = 'r'};
+static const char kind_letters[] = {[Kind_text] = 'T', [Kind_code128] = 'C', [Kind_ean13] = 'E'};
+static const int rotation_degrees[] = {
+    [Rotation_east] = 0, [Rotation_south] = 90, [Rotation_west] = 180, [Rotation_north] = 270};
+
+static struct lt_command to_old_command(const Command *c) {
+  typedef struct lt_command Old;
+  switch (c->kind) {
+  case Command_label: return (Old){'L', .values = {c->label.dpi, c->label.width, c->label.height}};
+  case Command_unit: return (Old){'U', .option = unit_letters[c->unit]};
+  case Command_move: return (Old){'M', .values = {c->move.x, c->move.y}};
+  case Command_jog: return (Old){'J', .values = {c->jog.along, c->jog.down}};
+  case Command_new_line: return (Old){.op = 'N'};
+  case Command_rotate: return (Old){'R', .values = {rotation_degrees[c->rotate]}};
+  case Command_type_size: return (Old){'S', .values = {c->type_size}};
+  case Command_align: return (Old){'A', .option = align_letters[c->align]};
+  case Command_bar_width: return (Old){'W', .values = {c->bar_width}};
+  case Command_bar_height: return (Old){'H', .values = {c->bar_height}};
+  case Command_place:
+    return (Old){kind_letters[c->place.kind_], .content = c->place.content.data,
+                 .content_size = c->place.content.size};
+  }
+  abort();
+}
+
+static StetOutcome old_module_save(CommandList commands, StetOutcome ok(Bytes result)) {
+  struct lt_command *old = stet_allocate(commands.size * sizeof *old);
+  for (size_t i = 0; i < commands.size; i++) old[i] = to_old_command(&commands.data[i]);
+
+  char *buffer;
+  size_t size;
+  FILE *file = open_memstream(&buffer, &size);
+  if (!file) return stet_fail("out of memory");
+  enum lt_status status = lt_save(file, old, commands.size);
+  if (fclose(file) != 0) status = LT_WRITE_FAILED;
+  Bytes saved = stet_bytes(buffer, status == LT_OK ? size : 0);
+  free(buffer);
+
+  if (status == LT_BAD_CONTENT) return fail_with_Unsavable((Unsavable){0});
+  return status == LT_OK ? ok(saved) : stet_fail("out of memory");
+}
