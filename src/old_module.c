@@ -48,3 +48,41 @@ static StetOutcome old_module_save(CommandList commands, StetOutcome ok(Bytes re
   if (status == LT_BAD_CONTENT) return fail_with_Unsavable((Unsavable){0});
   return status == LT_OK ? ok(saved) : stet_fail("out of memory");
 }
+
+static FieldBox from_old_box(const struct lt_box *box) {
+  return (FieldBox){
+      .kind_ = box->kind == 'T' ? Kind_text : box->kind == 'C' ? Kind_code128 : Kind_ean13,
+      .anchor = {.x = box->x, .y = box->y},
+      .rotation = (Rotation)(box->rotation / 90),
+      .align = box->align == 'l' ? Align_left : box->align == 'c' ? Align_center : Align_right,
+      .height = box->height,
+      .bar_width = box->bar_width,
+      .content = stet_bytes(box->content, box->content_size),
+      .line = box->line,
+  };
+}
+
+static StetOutcome refuse(long line, Reason reason) {
+  return fail_with_Mistake((Mistake){.line = line, .reason = reason});
+}
+
+static StetOutcome old_module_read(Bytes source, StetOutcome ok(Template result)) {
+  struct lt_template old;
+  long line;
+  switch (lt_read(source.data, source.size, &old, &line)) {
+  case LT_OK: break;
+  case LT_UNKNOWN_COMMAND: return refuse(line, Reason_unknown_command);
+  case LT_BAD_VALUE: return refuse(line, Reason_bad_value);
+  case LT_BAD_CONTENT: return refuse(line, Reason_bad_content);
+  case LT_NO_LABEL: return refuse(line, Reason_no_label);
+  case LT_SECOND_LABEL: return refuse(line, Reason_second_label);
+  case LT_OUT_OF_REACH: return refuse(line, Reason_out_of_reach);
+  case LT_NO_MEMORY: return stet_fail("out of memory");
+  case LT_WRITE_FAILED: abort();  // Reading writes nothing.
+  }
+
+  Template result = {.width = old.width, .height = old.height};
+  for (size_t i = 0; i < old.box_count; i++) stet_push(&result.boxes, from_old_box(&old.boxes[i]));
+  lt_free(&old);
+  return ok(result);
+}
