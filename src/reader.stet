@@ -1,0 +1,119 @@
+// The new reader. It obeys a template's commands in order, and leaves a box for each field.
+
+import ./commands { Align, BarWidth, Command, Dpi, Field, Number, Points, Rotation, Unit }
+import ./syntax { Parser }
+import ./template { Coordinate, FieldBox, Length, Mistake, Point, Reason, Template }
+
+// Everything that one command leaves for the next.
+data Pen {
+  dpi: Dpi,
+  unit: Unit = :tenth_mm,
+  cursor: Point = Point { x: 0, y: 0 },
+  line_start: Point = Point { x: 0, y: 0 },
+  rotation: Rotation = :east,
+  align: Align = :left,
+  type_size: Length,
+  bar_width: BarWidth = 2,
+  bar_height: Length,
+}
+
+pub fn read(source: [u8]) -> Template {
+  var parser = Parser.new(source)
+  read_commands(edit parser) catch reason { fail Mistake { line: parser.line, reason } }
+}
+
+fn read_commands(edit parser: Parser) -> Template {
+  some(:label(stock)) = parser.next_command() else fail Reason.no_label
+  var pen = Pen.new(stock.dpi), boxes = List<FieldBox>()
+  while parser.next_command() is some(command) {
+    pen.obey(command)
+    if command is :place(field) { boxes.push(pen.box(field, parser.line)) }
+  }
+
+  Template {
+    width: to_dots(stock.width, :tenth_mm, stock.dpi),
+    height: to_dots(stock.height, :tenth_mm, stock.dpi),
+    boxes,
+  }
+}
+
+fn Pen.new(dpi: Dpi) -> Pen {
+  Pen { dpi, type_size: type_dots(10, dpi), bar_height: to_dots(100, :tenth_mm, dpi) }
+}
+
+fn Pen.obey(edit self, command: Command) {
+  // Each setting lasts until its own command changes it.
+  claim @dpi == old @dpi
+  claim command is :unit(_) or @unit == old @unit
+  claim command is :rotate(_) or @rotation == old @rotation
+  claim command is :align(_) or @align == old @align
+  claim command is :type_size(_) or @type_size == old @type_size
+  claim command is :bar_width(_) or @bar_width == old @bar_width
+  claim command is :bar_height(_) or @bar_height == old @bar_height
+  claim command is :move(_) | :new_line or @line_start == old @line_start
+  claim command is :move(_) | :jog(_) | :new_line or @cursor == old @cursor
+
+  match command {
+    :label(_) => fail Reason.second_label
+    :unit(unit) => @unit = unit
+    :move(position) => @start_line(within_reach(@dots(position.x), @dots(position.y)))
+    :jog(offset) => @cursor = step(@cursor, @rotation, @dots(offset.along), @dots(offset.down))
+    :new_line => @start_line(step(@line_start, @rotation, 0, @type_size + @type_size / 5))
+    :rotate(rotation) => @rotation = rotation
+    :type_size(points) => @type_size = type_dots(points, @dpi)
+    :align(align) => @align = align
+    :bar_width(width) => @bar_width = width
+    :bar_height(height) => @bar_height = Length.of(@dots(height)) else fail Reason.bad_value
+    :place(_) => {}
+  }
+}
+
+fn Pen.start_line(edit self, point: Point) {
+  @line_start = point
+  @cursor = point
+}
+
+fn Pen.box(self, field: Field, line: Int) -> FieldBox {
+  FieldBox {
+    kind: field.kind,
+    anchor: @cursor,
+    rotation: @rotation,
+    align: @align,
+    height: if field.kind is :text { @type_size } else { @bar_height },
+    bar_width: @bar_width,
+    content: field.content,
+    line,
+  }
+}
+
+fn Pen.dots(self, length: Number) -> Int { to_dots(length, @unit, @dpi) }
+
+// The old reader rounds each length by itself, and not their total, so this has to as well.
+fn to_dots(length: Number, unit: Unit, dpi: Dpi) -> Int {
+  per_inch: Int = match unit {
+    :dots => return length
+    :tenth_mm => 254
+    :hundredth_inch => 100
+  }
+
+  Int(length).mul_div(dpi, per_inch, :half_up) else panic("four digits can't overflow")
+}
+
+// Unlike a length, a type size rounds down.
+fn type_dots(points: Points, dpi: Dpi) -> Length { points * dpi / 72 }
+
+fn step(from: Point, rotation: Rotation, along: Int, down: Int) -> Point {
+  match rotation {
+    :east => within_reach(from.x + along, from.y + down)
+    :south => within_reach(from.x - down, from.y + along)
+    :west => within_reach(from.x - along, from.y - down)
+    :north => within_reach(from.x + down, from.y - along)
+  }
+}
+
+fn within_reach(x: Int, y: Int) -> Point {
+  Point {
+    x: Coordinate.of(x) else fail Reason.out_of_reach,
+    y: Coordinate.of(y) else fail Reason.out_of_reach,
+  }
+}
