@@ -9,7 +9,12 @@ pub type BarHeight = Int where 1 <= it <= 9999  // in the current unit
 
 pub type Unit = dots | tenth_mm | hundredth_inch
 pub type Align = left | center | right
-pub type Kind = text | code128 | ean13
+
+pub table Kind | title: Str {
+  text         | "text"
+  code128      | "Code 128"
+  ean13        | "EAN-13"
+}
 
 // The direction that a field reads in, turned clockwise from left-to-right.
 pub table Rotation | degrees: Int {

@@ -1,13 +1,11 @@
 // The new reader is tested against the real C one, whose own answers old_module.tests pins down.
 import ./commands { Stock }
+import ./compare
 import ./old_module { OldModule }
 
-type Outcome = accepted(Template) | refused(Mistake)
-
 fn expect_agreement(source: [u8]) {
-  new_outcome = Outcome.accepted(read(source)) catch mistake { :refused(mistake) }
-  old_outcome = Outcome.accepted(OldModule.read(source)) catch mistake { :refused(mistake) }
-  expect new_outcome == old_outcome
+  comparison = compare.both_readers(source)
+  expect comparison.by_new == comparison.by_old
 }
 
 test "both readers agree on whatever the old module saves" (stock: Stock, steps: List<Command>) {

@@ -32,3 +32,5 @@ pub table Reason  | message: Str {
 }
 
 pub data Mistake { line: Int, reason: Reason }
+
+pub fn Mistake.description(self) -> Text { "line {@line}: {@reason.message}" }

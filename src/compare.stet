@@ -1,0 +1,57 @@
+// Reads a template with both readers, and compares what they make of it.
+
+import ./old_module { OldModule }
+import ./reader
+import ./template { FieldBox, Mistake, Template }
+
+pub type Outcome = accepted(Template) | refused(Mistake)
+
+pub data Comparison { by_new: Outcome, by_old: Outcome }
+
+pub fn both_readers(source: [u8]) -> Comparison {
+  Comparison {
+    by_new: Outcome.accepted(reader.read(source)) catch mistake { :refused(mistake) },
+    by_old: Outcome.accepted(OldModule.read(source)) catch mistake { :refused(mistake) },
+  }
+}
+
+pub fn Comparison.is_same(self) -> Bool { @by_new == @by_old }
+
+// Returns a line for the label and one for each box, and then the verdict.
+pub fn Comparison.report(self) -> List<Text> {
+  var lines = List<Text>()
+  if @by_new is :accepted(ours) and @by_old is :accepted(theirs) {
+    lines.push(side_by_side(describe_label(ours), describe_label(theirs)))
+    for at in 0..max(ours.boxes.size, theirs.boxes.size) {
+      lines.push(side_by_side(describe_box(ours.boxes, at), describe_box(theirs.boxes, at)))
+    }
+  } else {
+    lines.push(side_by_side(describe_outcome(@by_new), describe_outcome(@by_old)))
+  }
+
+  lines.push(if @is_same() { "the readers agree" } else { "THE READERS DISAGREE" })
+  lines
+}
+
+fn side_by_side(ours: Str, theirs: Str) -> Text {
+  if ours == theirs { "same     {ours}" } else { "DIFFERS  {ours}; the old reader has {theirs}" }
+}
+
+fn describe_outcome(outcome: Outcome) -> Text {
+  match outcome {
+    :accepted(template) => "a {describe_label(template)}"
+    :refused(mistake) => "a mistake on {mistake.description()}"
+  }
+}
+
+fn describe_label(template: Template) -> Text {
+  "label of {template.width} x {template.height} dots"
+}
+
+// This has to show all of a box, since `side_by_side` compares the descriptions.
+fn describe_box(boxes: [FieldBox], at: Int) -> Text {
+  box = boxes.get(at) else return "no box"
+  "line {box.line}: {box.kind.title} at {box.anchor.x},{box.anchor.y}, "
+    + "turned {box.rotation.degrees}, {box.align.name}, {box.height} high, W{box.bar_width}: "
+    + "\"{box.content.utf8_lossy()}\""
+}
