@@ -29,6 +29,9 @@ of the line.
 **Fields** hang from the cursor: it's on their top edge. Placing one doesn't move the cursor. In
 content, write `""` for a quote. Content can't hold a control character, such as a tab or a line break.
 
+**Placeholders.** In content, `{price}` stands for the product's cell in the column named `price`,
+and `{{` for a `{`. A `}` by itself needs no escape. Content is UTF-8.
+
 **Numbers** have one to four digits, after an optional `-`.
 
 **Whole dots.** Each length becomes dots as it's read, so the rounding of several jogs adds up.

@@ -1,0 +1,77 @@
+// A template whose placeholders have been matched with a product list's columns.
+
+import ./products { Product }
+import ./template { FieldBox, Length, Template }
+
+pub type Piece = literal(Text) | column(Size)
+
+pub data Slot { box: FieldBox, pieces: List<Piece> }
+
+pub data Form { width: Length, height: Length, slots: List<Slot> }
+
+pub type Trouble = not_utf8 | unclosed_brace | no_column(Text)
+
+pub data BadContent { line: Int, trouble: Trouble }
+
+pub fn BadContent.description(self) -> Text {
+  match @trouble {
+    :not_utf8 => "line {@line}: the content isn't UTF-8"
+    :unclosed_brace => "line {@line}: a \{ has no } after it"
+    :no_column(name) => "line {@line}: the product list has no column named \"{name}\""
+  }
+}
+
+pub fn Form.new(template: Template, columns: [Text]) -> Form {
+  // Every box is kept as the readers gave it.
+  claim if succeeds {
+    result.width == template.width and result.height == template.height
+  }
+
+  claim if succeeds { result.slots.map(slot => slot.box) == template.boxes }
+
+  var slots = List<Slot>()
+  for box in template.boxes {
+    pieces = split_content(box.content, columns) catch trouble {
+      fail BadContent { line: box.line, trouble }
+    }
+
+    slots.push(Slot { box, pieces })
+  }
+
+  Form { width: template.width, height: template.height, slots }
+}
+
+fn split_content(content: [u8], columns: [Text]) -> List<Piece> {
+  var rest = content.utf8() else fail Trouble.not_utf8
+  var pieces = List<Piece>()
+  loop {
+    (literal, after_brace) = rest.cut('{')
+    pieces.push(:literal(literal))
+    inside = after_brace else return pieces
+    if inside.strip_prefix("\{") is some(after) {
+      pieces.push(:literal("\{"))
+      rest = after
+    } else {
+      (name, some(after)) = inside.cut('}') else fail Trouble.unclosed_brace
+
+      // Several columns may have no name, so "" doesn't pick one.
+      column =
+        columns.find_where(each => each == name and name != "") else fail Trouble.no_column(name)
+      pieces.push(:column(column))
+      rest = after
+    }
+  }
+}
+
+// The product has to come from the list whose columns the form was made with.
+pub fn Slot.filled(self, product: Product) -> Text {
+  var text = ""
+  for piece in @pieces {
+    match piece {
+      :literal(literal) => text.add(literal)
+      :column(column) => text.add(product.cells[column])
+    }
+  }
+
+  text
+}

@@ -1,0 +1,17 @@
+import ./reader
+
+fn fill(content: [u8]) -> Text {
+  form = Form(reader.read(concat(["L203,99,99\nT\"", content, "\""])), ["name", "unit price", ""])
+  form.slots[0].filled(Product { line: 2, cells: [`Tea {name}`, "1.20", "x"] })
+}
+
+test "placeholders are filled, and a cell's own braces are left alone" {
+  expect fill(`{name}: £{unit price}{unit price}.`) == `Tea {name}: £1.201.20.`
+}
+
+expect fill("") == ""
+expect fill(`{{name} {{{unit price}}`) == `{name} {1.20}`
+expect fill(`{Name}`) fails BadContent { line: 2, trouble: :no_column("Name") }
+expect fill(`{}`) fails BadContent { line: 2, trouble: :no_column("") }
+expect fill(`a {name`) fails BadContent { line: 2, trouble: :unclosed_brace }
+expect fill([0xa3]) fails BadContent { line: 2, trouble: :not_utf8 }
