@@ -1,0 +1,118 @@
+// One product's label: which dots each of its fields takes up.
+
+import ./barcode { Symbol, Unencodable }
+import ./commands { Kind, Rotation }
+import ./font { MissingGlyph }
+import ./form { Form }
+import ./geometry { Rect }
+import ./products { Product }
+import ./template { FieldBox }
+
+// `line` is the template's.
+pub data FilledField { kind: Kind, rotation: Rotation, line: Int, text: Text }
+
+// No other field may print in `reserved`. For a barcode, it's the ink and the blank margin around
+// it. For text, it's just the ink.
+pub data Mark { field: FilledField, ink: Rect, reserved: Rect }
+
+pub type Flaw = missing_glyph(Char) | unencodable(Unencodable)
+
+// A field that has no size, since the printer can't draw it.
+pub data Unprintable { field: FilledField, flaw: Flaw }
+
+// Blank text is in neither list.
+pub data Label { bounds: Rect, marks: List<Mark>, unprintable: List<Unprintable> }
+
+pub fn Label.new(form: Form, product: Product) -> Label {
+  var marks = List<Mark>(), unprintable = List<Unprintable>()
+  for slot in form.slots {
+    box = slot.box
+    text = slot.filled(product)
+    field = FilledField { kind: box.kind, rotation: box.rotation, line: box.line, text }
+    areas = place(box, field.text) catch e {
+      flaw: Flaw = match e {
+        MissingGlyph(missing) => :missing_glyph(missing.char)
+        Unencodable(why) => :unencodable(why)
+      }
+
+      unprintable.push(Unprintable { field, flaw })
+      continue
+    }
+
+    if areas is some((ink, reserved)) { marks.push(Mark { field, ink, reserved }) }
+  }
+
+  Label {
+    bounds: Rect { left: 0, top: 0, right: form.width, bottom: form.height },
+    marks,
+    unprintable,
+  }
+}
+
+// Returns a field's ink and what it reserves, or none if it's blank text.
+fn place(box: FieldBox, text: Str) -> (Rect, Rect)? {
+  claim if succeeds and box.kind is :text and result is some((ink, reserved)) { reserved == ink }
+
+  // However a barcode is turned and aligned, its margin goes all the way round it.
+  claim if succeeds and box.kind is not :text {
+    result is some((ink, reserved))
+      and if box.rotation is :east | :west {
+        surrounds(reserved, ink, 7 * box.bar_width, 2 * box.bar_width)
+      } else {
+        surrounds(reserved, ink, 2 * box.bar_width, 7 * box.bar_width)
+      }
+  }
+
+  (ink, reserved) = match box.kind {
+    :text => try text_areas(box, text)
+    :code128 => barcode_areas(box, barcode.code128(text))
+    :ean13 => barcode_areas(box, barcode.ean13(text))
+  }
+
+  (ink.turned(box.anchor, box.rotation), reserved.turned(box.anchor, box.rotation))
+}
+
+spec fn surrounds(outer: Rect, inner: Rect, across: Int, up: Int) -> Bool {
+  outer.left + across <= inner.left
+    and inner.right + across <= outer.right
+    and outer.top + up <= inner.top
+    and inner.bottom + up <= outer.bottom
+}
+
+fn text_areas(box: FieldBox, text: Str) -> (Rect, Rect)? {
+  extent = font.measure(text, box.height)
+  if extent.ink_start == extent.ink_end { return none }
+  start = aligned_start(box, extent.length)
+  ink = Rect {
+    left: start + extent.ink_start,
+    top: 0,
+    right: start + extent.ink_end,
+    bottom: box.height,
+  }
+
+  (ink, ink)
+}
+
+// It's the bars that are aligned with the anchor, and the margin lies outside them.
+fn barcode_areas(box: FieldBox, symbol: Symbol) -> (Rect, Rect) {
+  length = symbol.bars * box.bar_width
+  start = aligned_start(box, length)
+  ink = Rect { left: start, top: 0, right: start + length, bottom: box.height }
+  reserved = Rect {
+    left: ink.left - symbol.margin_before * box.bar_width,
+    top: ink.top - barcode.margin_above_and_below * box.bar_width,
+    right: ink.right + symbol.margin_after * box.bar_width,
+    bottom: ink.bottom + barcode.margin_above_and_below * box.bar_width,
+  }
+
+  (ink, reserved)
+}
+
+// If a centered field's length is odd, the extra dot goes after the anchor.
+fn aligned_start(box: FieldBox, length: Int) -> Int {
+  match box.align {
+    :left => 0
+    :center => -(length / 2)
+    :right => -length
+  }
+}
