@@ -1,0 +1,91 @@
+// Decides whether a label prints cleanly. It's refused if it has any fault.
+
+import ./geometry { Rect }
+import ./label { Label, Mark }
+
+// `field` is a position in the label's `unprintable`, and the others are positions in its `marks`.
+pub type Fault =
+  | unprintable(field: Size)
+  | crosses_edge(mark: Size)
+  | margin_crosses_edge(barcode: Size)
+  | collides(first: Size, second: Size)
+  | enters_margin(mark: Size, barcode: Size)
+
+// The rules, dot by dot.
+spec fn stays_on(bounds: Rect, mark: Mark) -> Bool {
+  every x: Int, y: Int {
+    if mark.ink.has(x, y) or mark.reserved.has(x, y) { bounds.has(x, y) }
+  }
+}
+
+spec fn are_apart(a: Mark, b: Mark) -> Bool {
+  every x: Int, y: Int {
+    not (a.ink.has(x, y) and (b.ink.has(x, y) or b.reserved.has(x, y)))
+      and not (b.ink.has(x, y) and a.reserved.has(x, y))
+  }
+}
+
+spec fn is_well_placed(label: Label, at: Int) -> Bool {
+  0 <= at < label.marks.size
+    and stays_on(label.bounds, label.marks[at])
+    and every earlier in 0..at { are_apart(label.marks[at], label.marks[earlier]) }
+}
+
+pub spec fn prints_cleanly(label: Label) -> Bool {
+  label.unprintable.is_empty() and every at in 0..label.marks.size { is_well_placed(label, at) }
+}
+
+pub fn find(label: Label) -> List<Fault> {
+  claim result.is_empty() == prints_cleanly(label)
+
+  var found = List<Fault>()
+  for at in 0..label.unprintable.size { found.push(:unprintable(at)) }
+  for at in 0..label.marks.size {
+    invariant found.is_empty()
+      == (label.unprintable.is_empty() and every done in 0..at { is_well_placed(label, done) })
+
+    found.append(faults_of_mark(label, at))
+  }
+
+  found
+}
+
+// Each pair of marks is looked at once, from the later one.
+fn faults_of_mark(label: Label, at: Size) -> List<Fault> {
+  require at < label.marks.size
+  claim result.is_empty() == is_well_placed(label, at)
+
+  mark = label.marks[at]
+  var found = List<Fault>()
+  if not mark.ink.is_within(label.bounds) {
+    found.push(:crosses_edge(at))
+  } else if not mark.reserved.is_within(label.bounds) {
+    found.push(:margin_crosses_edge(at))
+  }
+
+  for other_at in 0..at {
+    invariant found.is_empty()
+      == (stays_on(label.bounds, mark)
+        and every done in 0..other_at { are_apart(mark, label.marks[done]) })
+
+    other = label.marks[other_at]
+    if mark.ink.overlaps(other.ink) {
+      found.push(:collides(other_at, at))
+    } else {
+      if mark.ink.overlaps(other.reserved) { found.push(:enters_margin(at, other_at)) }
+      if other.ink.overlaps(mark.reserved) { found.push(:enters_margin(other_at, at)) }
+    }
+  }
+
+  found
+}
+
+// The harms, in the stockroom's words: on a label that's let through, no dot of any field is off
+// the label, on another field or in another's margin.
+pub proof fn passed_labels_do_no_harm(label: Label, at: Size, other: Size, x: Int, y: Int) {
+  require at < label.marks.size and other < label.marks.size and label.marks[at].ink.has(x, y)
+  claim if find(label).is_empty() { label.bounds.has(x, y) }
+  claim if find(label).is_empty() and other != at {
+    not label.marks[other].ink.has(x, y) and not label.marks[other].reserved.has(x, y)
+  }
+}
