@@ -17,6 +17,22 @@ pub fn both_readers(source: [u8]) -> Comparison {
 
 pub fn Comparison.is_same(self) -> Bool { @by_new == @by_old }
 
+pub data Disagreement {}
+
+// Returns the new reader's boxes, but only if they're also the old reader's.
+pub fn agreed_template(source: [u8]) -> Template {
+  claim if succeeds {
+    any OldModule.read(asked) returned theirs { asked == source and theirs == result }
+  }
+
+  comparison = both_readers(source)
+  if not comparison.is_same() { fail Disagreement {} }
+  match comparison.by_new {
+    :accepted(template) => template
+    :refused(mistake) => fail mistake
+  }
+}
+
 // Returns a line for the label and one for each box, and then the verdict.
 pub fn Comparison.report(self) -> List<Text> {
   var lines = List<Text>()

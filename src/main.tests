@@ -9,6 +9,8 @@ fn stockroom() -> FakeDisk {
   var disk = FakeDisk.new()
   disk.files["shelf"] = shelf.bytes
   disk.files["broken"] = "L203,300,100\nR45".bytes
+  disk.files["tiny"] = `L203,100,100 Ud S8 T"{name}"`.bytes
+  disk.files["list"] = "sku,name\nA1,Tea\nB2,Extra strong breakfast tea\nC3,Biscuits!\n".bytes
   disk
 }
 
@@ -51,4 +53,64 @@ test "compare exits with 3 if the readers disagree, whatever comes later" {
 test "a missing file is named" {
   Env.arguments = ["compare", "gone"]
   expect main() == 2 and Log.lines == ["labels: gone: no such file or folder"]
+}
+
+test "check names each product that won't print cleanly, on each template" {
+  Env.arguments = ["check", "list", "shelf", "tiny"]
+  expect main() == 1
+  expect Stdout.out == """
+    B2 (line 3) on shelf: REFUSED
+      text "Extra strong breakfast tea" (template line 1) crosses the right edge by 39 dots
+    B2 (line 3) on tiny: REFUSED
+      text "Extra strong breakfast tea" (template line 1) crosses the right edge by 189 dots
+    C3 (line 4) on tiny: REFUSED
+      text "Biscuits!" (template line 1) crosses the right edge by 5 dots
+    3 products checked, 2 won't print cleanly
+
+    """
+}
+
+type Digits = Int where 0 <= it <= 30
+
+// A digit is 13 dots long here, and there's room for 230 dots.
+test "check names exactly the products whose text is too long" (lengths: List<Digits>) {
+  var list = "sku,name\n", expected = List<Text>()
+  for at, length in lengths {
+    list.add("same sku,{"7".repeat(length)}\n")
+    if length * 13 > 230 { expected.push("same sku (line {at + 2}) on shelf: REFUSED") }
+  }
+
+  Fs.files["list"] = list.bytes
+  Env.arguments = ["check", "list", "shelf"]
+  expect main() == if expected.is_empty() { 0 } else { 1 }
+  expect Stdout.out.lines().filter(line => line.ends_with("REFUSED")).join("|")
+    == expected.join("|")
+}
+
+test "check won't use a template that the readers disagree on" {
+  turn_old_box()
+  Env.arguments = ["check", "list", "shelf"]
+  expect main() == 3
+    and Stdout.out == ""
+    and Log.lines[0].contains("shelf: the new and old readers")
+}
+
+test "a bad file stops check before it prints anything" {
+  (list, template, message) = each(
+    ("sku,name\nB2,WWWWWWWWWWWWWWWW\n".bytes, "broken", "broken: line 2: a value is missing"),
+    ("sku,title\n".bytes, "shelf", `shelf: line 1: the product list has no column named "name"`),
+    ("sku,name\nB2,WWWWWWWWWWWWWWWW\nC3\n".bytes, "shelf", "list: a row has a different number"),
+    (concat(["sku,name\nA1,", [0xa3]])[..], "shelf", "list: it isn't UTF-8"),
+  )
+
+  Fs.files["list"] = list
+  Env.arguments = ["check", "list", "shelf", template]
+  expect main() == 2 and Stdout.out == ""
+  expect Log.lines[0].starts_with("labels: {message}")
+}
+
+test "a product's text can't control the terminal or forge a line" {
+  Fs.files["list"] = "sku,name\n\x1b[2J,\"a\nb\"\n".bytes
+  Env.arguments = ["check", "list", "shelf"]
+  expect main() == 1 and not Stdout.out.has(0x1b) and Stdout.out.lines().size == 3
 }

@@ -1,0 +1,28 @@
+import ./helpers { label_of }
+
+fn described(commands: Str) -> Text {
+  label = label_of(commands)
+  faults.find(label).map(fault => describe(fault, label)).join("; ")
+}
+
+test "each edge that's crossed is named, with the distance" {
+  expect described(`M361,170 T"12"`)
+    == `text "12" (template line 1) crosses the right edge by 1 dot and the bottom edge by 5 dots`
+  expect described(`M17,2 C"A"`)
+    == `the blank margin of Code 128 "A" (template line 1) crosses `
+      + "the left edge by 3 dots and the top edge by 2 dots"
+}
+
+test "both fields of a clash are named" {
+  expect described("T\"a\"\nT\"b\"")
+    == `text "a" (template line 1) collides with text "b" (template line 2)`
+  expect described(`M50,50 C"A" M10,50 T"12"`)
+    == `text "12" (template line 1) enters the blank margin of Code 128 "A" (template line 1)`
+}
+
+test "a field that can't be drawn says why" {
+  expect described(`T"a茶"`) == `text "a茶" (template line 1) has U+8336, which isn't in the font`
+  expect described(`E"1"`) == `EAN-13 "1" (template line 1) needs exactly 13 digits`
+}
+
+expect summary(1, 1) == "1 product checked, 1 won't print cleanly"
