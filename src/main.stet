@@ -1,4 +1,5 @@
 // labels check PRODUCTS TEMPLATE...
+// labels preview PRODUCTS TEMPLATE... [--only PRODUCT]
 // labels compare TEMPLATE...
 //
 // Reads the files that the command line names, prints the answers and chooses the exit code.
@@ -10,6 +11,7 @@ import ./compare { Disagreement }
 import ./faults
 import ./form { Form }
 import ./label { Label }
+import ./preview
 import ./products { ProductList }
 import ./report
 import ./template { Mistake }
@@ -17,11 +19,17 @@ import ./template { Mistake }
 // Checks shelf label templates.
 type Command =
   | check(products: cli.File, templates: Templates)  // name the products that won't print cleanly
-  | compare(templates: Templates)                    // compare every box with the old reader's
+  | preview(products: cli.File, templates: Templates, Selection)  // draw each label as text
+  | compare(templates: Templates)  // compare every box with the old reader's
 
 type Templates = List<cli.File> where it.size > 0
 
+data Selection {
+  only: Text?,  // just the product whose first cell is this
+}
+
 Command is cli.Cli
+Selection is cli.Cli { only as "--only PRODUCT" }
 
 // If a run has several outcomes, the highest code wins.
 const all_clean: u8 = 0
@@ -66,26 +74,43 @@ fn load_form(file: cli.File, columns: [Text]) -> Form {
 }
 
 // Every file is read before anything is printed, so a bad one can't leave half a report.
-fn run_check(products_file: cli.File, templates: [cli.File]) -> u8 {
-  list = load_products(products_file)
+fn run_labels(products_file: cli.File, templates: [cli.File], only: Text?, is_preview: Bool) -> u8 {
+  var list = load_products(products_file)
   forms = templates.map(file => load_form(file, list.columns))
+  if only is some(name) {
+    list.products.retain(product => product.name() == name)
+    if list.products.is_empty() {
+      fail bad_file(products_file, "no product is named \"{name}\"")
+    }
+  }
+
   var refused_count = 0
   for product in list.products {
     var is_refused = false
     for at, form in forms {
       label = Label(form, product)
       found = faults.find(label)
-      if found.is_empty() { continue }
-      is_refused = true
-      print("{product.title()} on {templates[at]}: REFUSED")
-      for fault in found { print("  {report.describe(fault, label)}") }
+      if not found.is_empty() { is_refused = true }
+      if is_preview or not found.is_empty() {
+        print_label("{product.title()} on {templates[at]}", label, found, is_preview)
+      }
     }
 
     if is_refused { refused_count += 1 }
   }
 
+  if is_preview { print(preview.legend) }
   print(report.summary(refused_count, list.products.size))
   if refused_count == 0 { all_clean } else { label_refused }
+}
+
+fn print_label(title: Str, label: Label, found: [faults.Fault], is_preview: Bool) {
+  print("{title}: {if found.is_empty() { "ok" } else { "REFUSED" }}")
+  for fault in found { print("  {report.describe(fault, label)}") }
+  if is_preview {
+    for line in preview.draw(label) { print(line) }
+    print("")
+  }
 }
 
 fn run_compare(templates: [cli.File]) -> u8 {
@@ -103,7 +128,9 @@ fn run_compare(templates: [cli.File]) -> u8 {
 
 fn run(command: Command) -> u8 {
   match command {
-    :check(products, templates) => run_check(products, templates)
+    :check(products, templates) => run_labels(products, templates, none, is_preview: false)
+    :preview(products, templates, selection) =>
+      run_labels(products, templates, selection.only, is_preview: true)
     :compare(templates) => run_compare(templates)
   }
 }

@@ -114,3 +114,22 @@ test "a product's text can't control the terminal or forge a line" {
   Env.arguments = ["check", "list", "shelf"]
   expect main() == 1 and not Stdout.out.has(0x1b) and Stdout.out.lines().size == 3
 }
+
+test "preview draws every label, refused or not" {
+  Env.arguments = ["preview", "list", "shelf"]
+  expect main() == 1 and Stdout.out.utf8_lossy().count("┌") == 3
+  expect Stdout.out.starts_with("A1 (line 2) on shelf: ok\n┌") and Stdout.out.contains("·Tea·")
+  expect Stdout.out.contains("B2 (line 3) on shelf: REFUSED\n  text")
+}
+
+test "preview can draw just one product" {
+  Env.arguments = ["preview", "list", "shelf", "--only", "C3"]
+  expect main() == 0
+    and Stdout.out.utf8_lossy().count("┌") == 1
+    and Stdout.out.starts_with("C3 (line 4)")
+}
+
+test "preview refuses a product that isn't in the list" {
+  Env.arguments = ["preview", "list", "shelf", "--only", "Z9"]
+  expect main() == 2 and Log.lines == [`labels: list: no product is named "Z9"`]
+}

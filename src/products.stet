@@ -13,8 +13,10 @@ pub fn parse(text: Str) -> ProductList {
   ProductList { columns: rows.names, products }
 }
 
-// A product goes by its first cell. That needn't be unique, so its line is given too.
-pub fn Product.title(self) -> Text { "{@cells[0]} (line {@line})" }
+pub fn Product.name(self) -> Str { @cells[0] }
+
+// A name needn't be unique, so the line is given too.
+pub fn Product.title(self) -> Text { "{@name()} (line {@line})" }
 
 test "products keep their lines, and quoted cells their commas" {
   list = parse("\u{feff}sku,name\r\n\r\nA1,\"Nuts, salted\"\r\n")

@@ -1,0 +1,72 @@
+import ./commands { Command, Field, Stock }
+import ./faults
+import ./form { Form }
+import ./helpers { label_of }
+import ./old_module { OldModule }
+import ./products { Product }
+import ./reader
+import ./template { Mistake }
+
+fn picture(commands: Str) -> Text { draw(label_of(commands)).join("\n") }
+
+test "text, bars, margins, clashes and crossed edges are drawn" {
+  commands = `M14,14 T"Tea 2" M330,0 T"Coffee" M100,84 H56 C"A" M203,98 T"12" M380,84 R90 T"Up"`
+  expect picture(commands) == """
+    ┌─────────────────────────────────────────────────────────┐
+    │                                               ··········!
+    │  ·············                                C··o·f··f·!
+    │  ··Tea······2·                                ··········!
+    │  ·············                                          │
+    │                                                         │
+    │                                                         │
+    │           ░░░▌▌▌▌▌▌▌▌▌▌▌▌▌░░░                   ··U··   │
+    │           ░░░▌▌▌▌▌▌▌▌▌▌▌▌▌░░#·····              ··p··   │
+    │           ░░░▌▌▌▌▌▌▌▌▌▌▌▌▌░░#·12··              ·····   │
+    │           ░░░▌▌▌▌▌▌▌▌▌▌▌▌▌░░#·····                      │
+    │                                                         │
+    │                                                         │
+    │                                                         │
+    │                                                         │
+    └─────────────────────────────────────────────────────────┘
+    """
+}
+
+test "turned text reads the way that it prints" {
+  lines = draw(label_of(`M200,100 R180 T"abc" R270 T"xyz"`))
+  expect lines.any(line => line.contains("cba"))
+  expect lines.filter_map(line => "xyz".char_list().first_where(char => line.char_list().has(char)))
+    == ['z', 'y', 'x']
+}
+
+test "a fault of one dot is shown, and fields that only touch show none" {
+  expect picture(`T"12" M39,34 T"12"`).contains("#")
+  expect picture(`M361,0 T"12"`).contains("!")
+  touching = picture(`T"12" M40,0 T"12" M360,165 T"12"`)
+  expect not touching.contains("#") and not touching.contains("!")
+}
+
+test "text that's too small for a cell each is cut short with an ellipsis" {
+  form = Form(reader.read(`L203,2000,500 S4 T"Lentils and other pulses"`), [])
+  expect draw(Label(form, Product { line: 2, cells: [] }))[1].starts_with("│Lentils a…")
+}
+
+test "any label is drawn as a neat rectangle, with a ! just if it crosses an edge" (
+  stock: Stock,
+  steps: List<Command>,
+) {
+  var commands: List<Command> = [:label(stock)]
+  for step in steps {
+    if step is :label(_) | :place(_) { continue }  // These two fields stand in for any others.
+    commands.push(step)
+    commands.push(:place(Field { kind: :text, content: " il W".bytes }))
+    commands.push(:place(Field { kind: :code128, content: "A".bytes }))
+  }
+
+  template = reader.read(OldModule.save(commands)) catch Mistake(_) { return }
+  label = Label(Form(template, []), Product { line: 2, cells: [] })
+  lines = draw(label)
+  expect lines.size <= 62 and lines[0].char_count() <= 122
+  expect lines.all(line => line.char_count() == lines[0].char_count())
+  expect lines.any(line => line.contains("!"))
+    == faults.find(label).any(fault => fault is :crosses_edge(_) | :margin_crosses_edge(_))
+}
