@@ -6,7 +6,7 @@
 import cli
 import io
 import printf
-import system
+import system { Stdout }
 import ./compare { Disagreement }
 import ./faults
 import ./form { Form }
@@ -36,6 +36,7 @@ const all_clean: u8 = 0
 const label_refused: u8 = 1
 const bad_input: u8 = 2
 const readers_disagree: u8 = 3
+const output_lost: u8 = 4
 
 type Stopped { exit_code: u8, message: Text }
 
@@ -127,12 +128,19 @@ fn run_compare(templates: [cli.File]) -> u8 {
 }
 
 fn run(command: Command) -> u8 {
-  match command {
+  exit_code = match command {
     :check(products, templates) => run_labels(products, templates, none, is_preview: false)
     :preview(products, templates, selection) =>
       run_labels(products, templates, selection.only, is_preview: true)
     :compare(templates) => run_compare(templates)
   }
+
+  // Otherwise a list of refusals that was cut short would exit with 1, just like a whole one.
+  if Stdout.flush() is :failed(_) {
+    fail Stopped { exit_code: output_lost, message: "the output is incomplete" }
+  }
+
+  exit_code
 }
 
 fn main() -> u8 {

@@ -26,6 +26,16 @@ END
 expect_exit 0 "$PROGRAM" compare shelf.lbl
 expect_text out 'same     line 2: text at 24,16, turned 0'
 
+printf 'name\nTea\nExtra Mature West Country Cheddar Cheese\n' > products.csv
+expect_exit 1 "$PROGRAM" check products.csv shelf.lbl
+expect_text out 'Cheddar Cheese (line 3) on shelf.lbl: REFUSED'
+
+# A report that's lost mustn't look like an ordinary refusal.
+if [ -w /dev/full ]; then
+  expect_exit 4 sh -c '"$PROGRAM" check products.csv shelf.lbl > /dev/full'
+  expect_text err 'the output is incomplete'
+fi
+
 expect_exit 2 "$PROGRAM" compare missing
 expect_text err 'no such file or folder'
 
