@@ -45,5 +45,6 @@ fn overhang(rect: Rect, bounds: Rect) -> Text {
 }
 
 pub fn summary(refused_count: Int, product_count: Int) -> Text {
-  "{product_count.with_noun("product", "products")} checked, {refused_count} won't print cleanly"
+  checked = product_count.with_noun("product", "products")
+  "{checked} checked, {refused_count.with_commas()} won't print cleanly"
 }

@@ -1,0 +1,37 @@
+#!/bin/sh
+# Runs the built program, $PROGRAM, on the samples, and then on a long list and a long template.
+set -e
+cp "$(dirname "$0")"/../samples/* .
+
+code=0
+"$PROGRAM" check products.csv shelf.lbl bin.lbl > out || code=$?
+test "$code" = 1
+diff - out <<'END'
+100377 (line 4) on shelf.lbl: REFUSED
+  text "Extra Mature West Country Cheddar" (template line 2) crosses the right edge by 77 dots
+100412 (line 5) on shelf.lbl: REFUSED
+  text "15 bar, brushed steel" (template line 3) collides with text "£1249.00" (template line 4)
+BULK-00731 (line 6) on bin.lbl: REFUSED
+  text "Aisle 7" (template line 5) enters the blank margin of Code 128 "BULK-00731" (template line 3)
+100590 (line 7) on shelf.lbl: REFUSED
+  EAN-13 "5012345678901" (template line 5) has the wrong check digit
+6 products checked, 4 won't print cleanly
+END
+
+"$PROGRAM" preview products.csv shelf.lbl bin.lbl --only 100318 > out
+test "$(grep -c 'Crème.*Fraîche' out)" = 2
+
+# The same six products, 50,000 times over.
+awk 'NR == 1 { print; next } { for (i = 0; i < 50000; i++) print }' products.csv > long.csv
+code=0
+"$PROGRAM" check long.csv shelf.lbl bin.lbl > out || code=$?
+test "$code" = 1
+test "$(grep -c REFUSED out)" = 200000
+test "$(tail -n 1 out)" = "300,000 products checked, 200,000 won't print cleanly"
+
+awk 'BEGIN {
+  print "L300,9999,9999"
+  for (i = 0; i < 100000; i++) printf "R%d J%d,%d T\"a\"\n", i % 4 * 90, i % 97, i % 89
+}' > long.lbl
+"$PROGRAM" compare long.lbl > out
+test "$(grep -c '^  same     line' out)" = 100000
