@@ -13,3 +13,18 @@
 5. A label is refused if two fields print on the same spot, or if a barcode wouldn't scan.
 6. A label that would print cleanly is never refused.
 7. Every product that won't print cleanly is named. None is skipped.
+
+## Other rules
+- A barcode's margin is 10 narrow bars at each end for Code 128. For EAN-13 it's 11 before and 7 after.
+- The margin has to be on the label too. Two barcodes may share a margin, if neither's bars enter it.
+- Fields that only touch each other, a margin or the edge are fine.
+- Text takes up a rectangle as high as its type size. Each character's width is rounded up to whole dots.
+- Spaces at either end of text move it, but can't be clipped or hit anything. Blank text prints nothing and is fine.
+- A character that isn't in the font refuses the label. That includes tabs, line breaks and separate combining accents.
+- An empty barcode refuses the label.
+- An EAN-13 needs all 13 digits and the right check digit. Twelve aren't completed, since a spreadsheet may have dropped a leading zero.
+- Code 128 holds printable ASCII. It's measured in code set C if it's an even number of digits, and otherwise in set B.
+- A field that can't be drawn is left out of the preview, and isn't checked for clashes.
+- A centered field of odd length has its extra dot after the cursor.
+- Column names match exactly, and cells aren't trimmed. A placeholder with no column, or a row with too few or too many cells, stops the run before it prints anything.
+- A preview is about 60 columns wide, and is stretched up to twice as far either way to fit small or turned text. Text that still doesn't fit ends in `…`.
