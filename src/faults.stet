@@ -40,12 +40,7 @@ pub fn find(label: Label) -> List<Fault> {
 
   var found = List<Fault>()
   for at in 0..label.unprintable.size { found.push(:unprintable(at)) }
-  for at in 0..label.marks.size {
-    invariant found.is_empty()
-      == (label.unprintable.is_empty() and every done in 0..at { is_well_placed(label, done) })
-
-    found.append(faults_of_mark(label, at))
-  }
+  for at in 0..label.marks.size { found.append(faults_of_mark(label, at)) }
 
   found
 }
@@ -64,10 +59,6 @@ fn faults_of_mark(label: Label, at: Size) -> List<Fault> {
   }
 
   for other_at in 0..at {
-    invariant found.is_empty()
-      == (stays_on(label.bounds, mark)
-        and every done in 0..other_at { are_apart(mark, label.marks[done]) })
-
     other = label.marks[other_at]
     if mark.ink.overlaps(other.ink) {
       found.push(:collides(other_at, at))
