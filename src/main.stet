@@ -40,6 +40,10 @@ const output_lost: u8 = 4
 
 type Stopped { exit_code: u8, message: Text }
 
+fn Stopped.report(self) -> u8 {
+  io.report(@exit_code, "labels: {system.unquoted_line(@message)}")
+}
+
 // Templates and product lists are other people's text, which mustn't control the terminal.
 fn print(line: Str) { Console.print(printf.replace_control_chars(line)) }
 
@@ -117,7 +121,12 @@ fn print_label(title: Str, label: Label, found: [faults.Fault], is_preview: Bool
 fn run_compare(templates: [cli.File]) -> u8 {
   var exit_code = all_clean
   for file in templates {
-    comparison = compare.both_readers(read_file(file))
+    source = read_file(file) catch e {
+      exit_code = max(exit_code, e.report())
+      continue
+    }
+
+    comparison = compare.both_readers(source)
     print("{file}")
     for line in comparison.report() { print("  {line}") }
     if comparison.by_new is :refused(_) { exit_code = max(exit_code, bad_input) }
@@ -145,7 +154,5 @@ fn run(command: Command) -> u8 {
 
 fn main() -> u8 {
   command = cli.read<Command>("labels") catch e { return cli.report(e) }
-  run(command) catch e {
-    io.report(e.exit_code, "labels: {system.unquoted_line(e.message)}")
-  }
+  run(command) catch e { e.report() }
 }

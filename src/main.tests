@@ -46,13 +46,14 @@ test "compare goes on after a broken template, and exits with 2" {
 
 test "compare exits with 3 if the readers disagree, whatever comes later" {
   turn_old_box()
-  Env.arguments = ["compare", "shelf", "broken"]
+  Env.arguments = ["compare", "shelf", each("broken", "gone")]
   expect main() == 3 and Stdout.out.contains("THE READERS DISAGREE")
 }
 
-test "a missing file is named" {
-  Env.arguments = ["compare", "gone"]
+test "compare names a missing file, and goes on" {
+  Env.arguments = ["compare", "gone", "shelf"]
   expect main() == 2 and Log.lines == ["labels: gone: no such file or folder"]
+  expect Stdout.out.contains("the readers agree")
 }
 
 test "check names each product that won't print cleanly, on each template" {
