@@ -1,6 +1,7 @@
 // The new reader. It obeys a template's commands in order, and leaves a box for each field.
 
 import ./commands { Align, BarWidth, Command, Dpi, Field, Number, Points, Rotation, Unit }
+import ./meaning { Spot, in_dots }
 import ./syntax { Parser }
 import ./template { Coordinate, FieldBox, Length, Mistake, Point, Reason, Template }
 
@@ -53,6 +54,22 @@ fn Pen.obey(edit self, command: Command) {
   claim command is :move(_) | :new_line or @line_start == old @line_start
   claim command is :move(_) | :jog(_) | :new_line or @cursor == old @cursor
 
+  // And that command does set it, unless FORMAT.md rules the command out.
+  claim succeeds == (old self).can_obey(command)
+  claim if succeeds { spot(@cursor) == (old self).destination(command) }
+  claim if succeeds {
+    match command {
+      :unit(unit) => @unit == unit
+      :rotate(rotation) => @rotation == rotation
+      :align(align) => @align == align
+      :type_size(points) => @type_size == points * @dpi / 72
+      :bar_width(width) => @bar_width == width
+      :bar_height(height) => @bar_height == in_dots(height, @unit, @dpi)
+      :move(_) | :new_line => @line_start == @cursor
+      :label(_) | :jog(_) | :place(_) => true
+    }
+  }
+
   match command {
     :label(_) => fail Reason.second_label
     :unit(unit) => @unit = unit
@@ -65,6 +82,28 @@ fn Pen.obey(edit self, command: Command) {
     :bar_width(width) => @bar_width = width
     :bar_height(height) => @bar_height = Length.of(@dots(height)) else fail Reason.bad_value
     :place(_) => {}
+  }
+}
+
+spec fn spot(point: Point) -> Spot { Spot { x: point.x, y: point.y } }
+
+spec fn Pen.destination(self, command: Command) -> Spot {
+  match command {
+    :move(to) => Spot { x: in_dots(to.x, @unit, @dpi), y: in_dots(to.y, @unit, @dpi) }
+    :jog(jog) => {
+      along = in_dots(jog.along, @unit, @dpi)
+      spot(@cursor).moved(@rotation, along, in_dots(jog.down, @unit, @dpi))
+    }
+    :new_line => spot(@line_start).moved(@rotation, 0, 6 * @type_size / 5)
+    else => spot(@cursor)
+  }
+}
+
+spec fn Pen.can_obey(self, command: Command) -> Bool {
+  match command {
+    :label(_) => false
+    :bar_height(height) => 1 <= in_dots(height, @unit, @dpi) <= 32767
+    else => @destination(command).is_within_reach()
   }
 }
 
@@ -90,6 +129,8 @@ fn Pen.dots(self, length: Number) -> Int { to_dots(length, @unit, @dpi) }
 
 // The old reader rounds each length by itself, and not their total, so this has to as well.
 fn to_dots(length: Number, unit: Unit, dpi: Dpi) -> Int {
+  claim result == in_dots(length, unit, dpi)
+
   per_inch: Int = match unit {
     :dots => return length
     :tenth_mm => 254
