@@ -1,7 +1,7 @@
 // The new reader. It obeys a template's commands in order, and leaves a box for each field.
 
 import ./commands { Align, BarWidth, Command, Dpi, Field, Number, Points, Rotation, Unit }
-import ./meaning { Spot, in_dots }
+import ./meaning { Spot, in_dots, spot }
 import ./syntax { Parser }
 import ./template { Coordinate, FieldBox, Length, Mistake, Point, Reason, Template }
 
@@ -19,14 +19,30 @@ data Pen {
 }
 
 pub fn read(source: [u8]) -> Template {
+  claim if succeeds { last read_commands returned template and template == result }
+
   var parser = Parser.new(source)
   read_commands(edit parser) catch reason { fail Mistake { line: parser.line, reason } }
 }
 
 fn read_commands(edit parser: Parser) -> Template {
+  proved require parser.given.is_empty()
+
+  // It reads to the end, and each field gets a box with the settings that are in force there.
+  claim if succeeds {
+    parser.is_at_end()
+      and parser.given.first() is some(:label(stock))
+      and result.width == in_dots(stock.width, :tenth_mm, stock.dpi)
+      and result.height == in_dots(stock.height, :tenth_mm, stock.dpi)
+      and meaning.are_boxes_of(result.boxes, parser.given, stock.dpi)
+  }
+
   some(:label(stock)) = parser.next_command() else fail Reason.no_label
   var pen = Pen.new(stock.dpi), boxes = List<FieldBox>()
   while parser.next_command() is some(command) {
+    invariant parser.given.first() == :label(stock) and pen.dpi == stock.dpi
+    invariant pen.is_left_by(parser.given) and meaning.are_boxes_of(boxes, parser.given, pen.dpi)
+
     pen.obey(command)
     if command is :place(field) { boxes.push(pen.box(field, parser.line)) }
   }
@@ -85,7 +101,16 @@ fn Pen.obey(edit self, command: Command) {
   }
 }
 
-spec fn spot(point: Point) -> Spot { Spot { x: point.x, y: point.y } }
+spec fn Pen.is_left_by(self, commands: [Command]) -> Bool {
+  @unit == meaning.unit_after(commands)
+    and @rotation == meaning.rotation_after(commands)
+    and @align == meaning.align_after(commands)
+    and @type_size == meaning.type_size_after(commands, @dpi)
+    and @bar_width == meaning.bar_width_after(commands)
+    and @bar_height == meaning.bar_height_after(commands, @dpi)
+    and spot(@line_start) == meaning.line_start_after(commands, @dpi)
+    and spot(@cursor) == meaning.cursor_after(commands, @dpi)
+}
 
 spec fn Pen.destination(self, command: Command) -> Spot {
   match command {

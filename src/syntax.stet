@@ -8,14 +8,27 @@ import ./template { Reason }
 
 const digits = ascii_set("0123456789")
 
-pub type Parser { rest: [u8], pub readonly line: Int }
+// `given` is every command that it has returned.
+pub type Parser { rest: [u8], pub readonly line: Int, pub readonly given: ProofOnly<List<Command>> }
 
-pub fn Parser.new(source: [u8]) -> Parser { Parser { rest: source, line: 1 } }
+pub spec fn Parser.is_at_end(self) -> Bool { @rest.is_empty() }
+
+pub fn Parser.new(source: [u8]) -> Parser {
+  Parser { rest: source, line: 1, given: proof_only([]) }
+}
 
 // Returns none at the end. No command spans lines, so `line` is this command's, even if it fails.
 pub fn Parser.next_command(edit self) -> Command? {
+  claim if succeeds {
+    if result is some(command) {
+      @given == old @given + [command]
+    } else {
+      @given == old @given and @is_at_end()
+    }
+  }
+
   @skip_blanks()
-  match try @next_byte() {
+  command: Command = match try @next_byte() {
     'L' => :label(@stock())
     'U' => :unit(match @next_byte() {
       'd' => :dots
@@ -41,6 +54,9 @@ pub fn Parser.next_command(edit self) -> Command? {
     'E' => :place(@field(:ean13))
     else => fail Reason.unknown_command
   }
+
+  @given = proof_only(@given + [command])
+  command
 }
 
 fn Parser.next_byte(edit self) -> u8? {
