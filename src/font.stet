@@ -2,8 +2,10 @@
 
 import ./template { Length }
 
-// Every character that the font has, by its width in thousandths of the type size.
-const width_groups: List<(Int, Text)> = [
+type Width = Int where it > 0  // in thousandths of the type size
+
+// Every character that the font has, by its width.
+const width_groups: List<(Width, Text)> = [
   (191, "'"),
   (222, "ijl‘’"),
   (278, " \u{a0}!,./:;I[\\]ft|·ÌÍÎÏìíîï"),
@@ -22,10 +24,10 @@ const width_groups: List<(Int, Text)> = [
   (1015, "@ÆŒ—…™"),
 ]
 
-const widths: Map<Char, Int> = index_widths()
+const widths: Map<Char, Width> = index_widths()
 
-fn index_widths() -> Map<Char, Int> {
-  var index = Map<Char, Int>()
+fn index_widths() -> Map<Char, Width> {
+  var index = Map<Char, Width>()
   for (width, chars) in width_groups {
     for char in chars.chars { index[char] = width }
   }
@@ -39,10 +41,53 @@ pub data MissingGlyph { char: Char }
 // anything. So the ink is measured apart. Blank text has `ink_start == ink_end`.
 pub data Extent { length: Int, ink_start: Int, ink_end: Int }
 
+pub spec fn has_all(chars: [Char]) -> Bool {
+  every char in chars { widths.has(char) }
+}
+
+pub spec fn is_space(char: Char) -> Bool { Int(char) == 0x20 or Int(char) == 0xa0 }
+
+pub spec fn has_ink(chars: [Char]) -> Bool {
+  any char in chars { not is_space(char) }
+}
+
 // Each character takes a whole number of dots, rounded up.
+pub spec fn length_of(chars: [Char], type_size: Int) -> Int {
+  chars.sum(char => ((widths.get(char) else 0) * type_size + 999) / 1000)
+}
+
+// The ink runs from the first character that isn't a space to the last one.
+pub spec fn ink_start_of(chars: [Char], type_size: Int) -> Int {
+  first = chars.find_where(char => not is_space(char)) else return 0
+  length_of(chars[..first], type_size)
+}
+
+pub spec fn ink_end_of(chars: [Char], type_size: Int) -> Int {
+  last = chars.find_last_where(char => not is_space(char)) else return 0
+  length_of(chars[..last + 1], type_size)
+}
+
 pub fn measure(text: Str, type_size: Length) -> Extent {
+  spec chars = text.chars.remaining()
+  claim succeeds == has_all(chars)
+  claim if succeeds {
+    result.length == length_of(chars, type_size)
+      and result.ink_start == ink_start_of(chars, type_size)
+      and result.ink_end == ink_end_of(chars, type_size)
+      and (result.ink_start < result.ink_end) == has_ink(chars)
+      and 0 <= result.ink_start <= result.ink_end <= result.length
+  }
+
   var length = 0, ink_start = 0, ink_end = 0
   for char in text.chars {
+    spec done = chars[..chars.size - _rest.chars.remaining().size]
+
+    invariant chars == done + _rest.chars.remaining()
+    invariant has_all(done) and length == length_of(done, type_size)
+    invariant ink_start == ink_start_of(done, type_size) and ink_end == ink_end_of(done, type_size)
+    invariant 0 <= ink_start <= ink_end <= length and (ink_start < ink_end) == has_ink(done)
+    invariant (ink_end > 0) == has_ink(done)
+
     width = widths.get(char) else fail MissingGlyph { char }
     start = length
     length += (width * type_size).ceil_div(1000)
