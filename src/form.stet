@@ -29,6 +29,11 @@ pub fn Form.new(template: Template, columns: [Text]) -> Form {
 
   claim if succeeds { result.slots.map(slot => slot.box) == template.boxes }
 
+  // None of a box's content is lost, and each placeholder has the column of its name.
+  claim if succeeds {
+    every slot in result.slots { spelled(slot.pieces, columns) == slot.box.content }
+  }
+
   var slots = List<Slot>()
   for box in template.boxes {
     pieces = split_content(box.content, columns) catch trouble {
@@ -41,10 +46,22 @@ pub fn Form.new(template: Template, columns: [Text]) -> Form {
   Form { width: template.width, height: template.height, slots }
 }
 
+// How FORMAT.md writes these pieces.
+spec fn spelled(pieces: [Piece], columns: [Text]) -> [u8] {
+  pieces.flat_map(piece => match piece {
+    :literal(text) => text.bytes.flat_map(byte => if byte == '{' { [byte, byte] } else { [byte] })
+    :column(column) => ['{'] + (columns.get(column) else "").bytes + ['}']
+  })
+}
+
 fn split_content(content: [u8], columns: [Text]) -> List<Piece> {
+  claim if succeeds { spelled(result, columns) == content }
+
   var rest = content.utf8() else fail Trouble.not_utf8
   var pieces = List<Piece>()
   loop {
+    invariant spelled(pieces, columns) + rest.bytes == content
+
     (literal, after_brace) = rest.cut('{')
     pieces.push(:literal(literal))
     inside = after_brace else return pieces
@@ -63,8 +80,18 @@ fn split_content(content: [u8], columns: [Text]) -> List<Piece> {
   }
 }
 
+pub spec fn text_of(pieces: [Piece], product: Product) -> Str {
+  last = pieces.last() else return ""
+  text_of(pieces[..pieces.size - 1], product) + match last {
+    :literal(text) => text
+    :column(column) => product.cells.get(column) else ""
+  }
+}
+
 // The product has to come from the list whose columns the form was made with.
 pub fn Slot.filled(self, product: Product) -> Text {
+  claim result == text_of(@pieces, product)
+
   var text = ""
   for piece in @pieces {
     match piece {
