@@ -2,6 +2,7 @@
 
 import ./barcode { Symbol, Unencodable }
 import ./commands { Kind, Rotation }
+import ./dots
 import ./font { MissingGlyph }
 import ./form { Form }
 import ./geometry { Rect }
@@ -51,6 +52,9 @@ pub fn Label.new(form: Form, product: Product) -> Label {
 
 // Returns a field's ink and what it reserves, or none if it's blank text.
 fn place(box: FieldBox, text: Str) -> (Rect, Rect)? {
+  claim succeeds == dots.can_draw(box, text)
+  claim if succeeds { (result is none) == dots.is_blank(box, text) }
+  claim if succeeds and result is some((ink, reserved)) { are_areas_of(ink, reserved, box, text) }
   claim if succeeds and box.kind is :text and result is some((ink, reserved)) { reserved == ink }
 
   // However a barcode is turned and aligned, its margin goes all the way round it.
@@ -70,6 +74,14 @@ fn place(box: FieldBox, text: Str) -> (Rect, Rect)? {
   }
 
   (ink.turned(box.anchor, box.rotation), reserved.turned(box.anchor, box.rotation))
+}
+
+// They have just the field's dots, and no others.
+pub spec fn are_areas_of(ink: Rect, reserved: Rect, box: FieldBox, text: Str) -> Bool {
+  every x: Int, y: Int {
+    ink.has(x, y) == dots.inks(box, text, x, y)
+      and reserved.has(x, y) == dots.reserves(box, text, x, y)
+  }
 }
 
 spec fn surrounds(outer: Rect, inner: Rect, across: Int, up: Int) -> Bool {
