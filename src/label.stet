@@ -4,13 +4,19 @@ import ./barcode { Symbol, Unencodable }
 import ./commands { Kind, Rotation }
 import ./dots
 import ./font { MissingGlyph }
-import ./form { Form }
+import ./form { Form, text_of }
 import ./geometry { Rect }
 import ./products { Product }
 import ./template { FieldBox }
 
-// `line` is the template's.
-pub data FilledField { kind: Kind, rotation: Rotation, line: Int, text: Text }
+// `line` is the template's, and `slot` is the position in the form that the field came from.
+pub data FilledField {
+  kind: Kind,
+  rotation: Rotation,
+  line: Int,
+  text: Text,
+  slot: ProofOnly<Size>,
+}
 
 // No other field may print in `reserved`. For a barcode, it's the ink and the blank margin around
 // it. For text, it's just the ink.
@@ -24,12 +30,72 @@ pub data Unprintable { field: FilledField, flaw: Flaw }
 // Blank text is in neither list.
 pub data Label { bounds: Rect, marks: List<Mark>, unprintable: List<Unprintable> }
 
+spec fn FilledField.is_from(self, form: Form, product: Product) -> Bool {
+  slot = form.slots.get(@slot) else return false
+  @text == text_of(slot.pieces, product)
+    and @kind == slot.box.kind
+    and @rotation == slot.box.rotation
+    and @line == slot.box.line
+}
+
+// Each mark is a different field that can be drawn, in just the place that its box calls for.
+pub spec fn are_placed(marks: [Mark], form: Form, product: Product) -> Bool {
+  every at, mark in marks {
+    mark.field.is_from(form, product)
+      and dots.can_draw(form.slots[mark.field.slot].box, mark.field.text)
+      and are_areas_of(mark.ink, mark.reserved, form.slots[mark.field.slot].box, mark.field.text)
+      and every earlier in 0..at { marks[earlier].field.slot < mark.field.slot }
+  }
+}
+
+pub spec fn are_undrawable(unprintable: [Unprintable], form: Form, product: Product) -> Bool {
+  every each in unprintable {
+    each.field.is_from(form, product)
+      and not dots.can_draw(form.slots[each.field.slot].box, each.field.text)
+  }
+}
+
+// Unless it's blank text, the field is in one of the two lists.
+pub spec fn is_kept(
+  marks: [Mark],
+  unprintable: [Unprintable],
+  form: Form,
+  product: Product,
+  at: Int,
+) -> Bool {
+  slot = form.slots.get(at) else return false
+  text = text_of(slot.pieces, product)
+  if dots.can_draw(slot.box, text) {
+    dots.is_blank(slot.box, text) or any mark in marks { mark.field.slot == at }
+  } else {
+    any each in unprintable { each.field.slot == at }
+  }
+}
+
 pub fn Label.new(form: Form, product: Product) -> Label {
+  claim result.bounds == Rect { left: 0, top: 0, right: form.width, bottom: form.height }
+  claim are_placed(result.marks, form, product)
+  claim are_undrawable(result.unprintable, form, product)
+  claim every at in 0..form.slots.size {
+    is_kept(result.marks, result.unprintable, form, product, at)
+  }
+
   var marks = List<Mark>(), unprintable = List<Unprintable>()
-  for slot in form.slots {
+  for at, slot in form.slots {
+    invariant are_placed(marks, form, product) and every mark in marks { mark.field.slot < at }
+    invariant are_undrawable(unprintable, form, product)
+    invariant every done in 0..at { is_kept(marks, unprintable, form, product, done) }
+
     box = slot.box
     text = slot.filled(product)
-    field = FilledField { kind: box.kind, rotation: box.rotation, line: box.line, text }
+    field = FilledField {
+      kind: box.kind,
+      rotation: box.rotation,
+      line: box.line,
+      text,
+      slot: proof_only(at),
+    }
+
     areas = place(box, field.text) catch e {
       flaw: Flaw = match e {
         MissingGlyph(missing) => :missing_glyph(missing.char)
