@@ -7,20 +7,20 @@ import ./template { FieldBox }
 
 pub spec fn can_draw(box: FieldBox, text: Str) -> Bool {
   match box.kind {
-    :text => font.has_all(text.chars.remaining())
+    :text => font.has_all(chars_of(text))
     :code128 => barcode.fits_code128(text)
     :ean13 => barcode.is_ean13(text)
   }
 }
 
 pub spec fn is_blank(box: FieldBox, text: Str) -> Bool {
-  box.kind is :text and not font.has_ink(text.chars.remaining())
+  box.kind is :text and not font.has_ink(chars_of(text))
 }
 
 // Whether the dot at x, y on the label is in the field's rectangle of type or bars.
 pub spec fn inks(box: FieldBox, text: Str, x: Int, y: Int) -> Bool {
   (along, down) = from_start(box, text, x, y)
-  chars = text.chars.remaining()
+  chars = chars_of(text)
   0 <= down < box.height
     and if box.kind is :text {
       font.ink_start_of(chars, box.height) <= along < font.ink_end_of(chars, box.height)
@@ -43,7 +43,7 @@ pub spec fn reserves(box: FieldBox, text: Str, x: Int, y: Int) -> Bool {
 
 spec fn length(box: FieldBox, text: Str) -> Int {
   match box.kind {
-    :text => font.length_of(text.chars.remaining(), box.height)
+    :text => font.length_of(chars_of(text), box.height)
     :code128 => barcode.code128_bars(text) * box.bar_width
     :ean13 => 95 * box.bar_width
   }
@@ -67,4 +67,9 @@ spec fn from_start(box: FieldBox, text: Str, x: Int, y: Int) -> (Int, Int) {
   }
 
   (before_anchor + along, down)
+}
+
+// No text that a program can hold is over this size, but a proof's may be.
+spec fn chars_of(text: Str) -> [Char] {
+  if text.size <= Size.max_items() { text.chars.remaining() } else { [] }
 }

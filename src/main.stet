@@ -8,13 +8,12 @@ import io
 import printf
 import system { Stdout }
 import ./compare { Disagreement }
-import ./faults
 import ./form { Form }
-import ./label { Label }
 import ./preview
 import ./products { ProductList }
 import ./report
 import ./template { Mistake }
+import ./verdict { Verdict }
 
 // Checks shelf label templates.
 type Command =
@@ -93,11 +92,10 @@ fn run_labels(products_file: cli.File, templates: [cli.File], only: Text?, is_pr
   for product in list.products {
     var is_refused = false
     for at, form in forms {
-      label = Label(form, product)
-      found = faults.find(label)
-      if not found.is_empty() { is_refused = true }
-      if is_preview or not found.is_empty() {
-        print_label("{product.title()} on {templates[at]}", label, found, is_preview)
+      verdict = Verdict(form, product)
+      if not verdict.faults.is_empty() { is_refused = true }
+      if is_preview or not verdict.faults.is_empty() {
+        print_label("{product.title()} on {templates[at]}", verdict, is_preview)
       }
     }
 
@@ -109,11 +107,11 @@ fn run_labels(products_file: cli.File, templates: [cli.File], only: Text?, is_pr
   if refused_count == 0 { all_clean } else { label_refused }
 }
 
-fn print_label(title: Str, label: Label, found: [faults.Fault], is_preview: Bool) {
-  print("{title}: {if found.is_empty() { "ok" } else { "REFUSED" }}")
-  for fault in found { print("  {report.describe(fault, label)}") }
+fn print_label(title: Str, verdict: Verdict, is_preview: Bool) {
+  print("{title}: {if verdict.faults.is_empty() { "ok" } else { "REFUSED" }}")
+  for fault in verdict.faults { print("  {report.describe(fault, verdict.label)}") }
   if is_preview {
-    for line in preview.draw(label) { print(line) }
+    for line in preview.draw(verdict.label) { print(line) }
     print("")
   }
 }

@@ -1,0 +1,54 @@
+// The verdict on one product's label, proved from the form's boxes and the product's cells.
+
+import ./dots
+import ./faults { Fault }
+import ./form { Form, Slot, text_of }
+import ./label { Label }
+import ./products { Product }
+
+pub data Verdict { label: Label, faults: List<Fault> }
+
+pub fn Verdict.new(form: Form, product: Product) -> Verdict {
+  claim if result.faults.is_empty() { is_clean(form, product) }
+  claim if is_clean(form, product) { result.faults.is_empty() }
+
+  label = Label(form, product)
+  found = faults.find(label)
+  Verdict { label, faults: found }
+}
+
+// Every field can be drawn, and each dot of it or of its margin is on the label and has no other
+// field's ink.
+pub spec fn is_clean(form: Form, product: Product) -> Bool {
+  every at in 0..form.slots.size { can_draw(form.slots[at], product) }
+    and every at in 0..form.slots.size { is_on_label(form, form.slots[at], product) }
+    and every at in 0..form.slots.size {
+      every other in 0..form.slots.size {
+        at == other or keeps_out_of(form.slots[at], form.slots[other], product)
+      }
+    }
+}
+
+spec fn can_draw(slot: Slot, product: Product) -> Bool {
+  dots.can_draw(slot.box, text_of(slot.pieces, product))
+}
+
+spec fn is_on_label(form: Form, slot: Slot, product: Product) -> Bool {
+  every x: Int, y: Int {
+    if reserves(slot, product, x, y) { 0 <= x < form.width and 0 <= y < form.height }
+  }
+}
+
+spec fn keeps_out_of(slot: Slot, other: Slot, product: Product) -> Bool {
+  every x: Int, y: Int {
+    not (inks(slot, product, x, y) and reserves(other, product, x, y))
+  }
+}
+
+spec fn inks(slot: Slot, product: Product, x: Int, y: Int) -> Bool {
+  dots.inks(slot.box, text_of(slot.pieces, product), x, y)
+}
+
+spec fn reserves(slot: Slot, product: Product, x: Int, y: Int) -> Bool {
+  dots.reserves(slot.box, text_of(slot.pieces, product), x, y)
+}
