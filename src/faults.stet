@@ -35,8 +35,27 @@ pub spec fn prints_cleanly(label: Label) -> Bool {
   label.unprintable.is_empty() and every at in 0..label.marks.size { is_well_placed(label, at) }
 }
 
+// The fault is about the right fields, and they do have it.
+spec fn is_real(fault: Fault, label: Label) -> Bool {
+  marks = label.marks
+  match fault {
+    :unprintable(at) => at < label.unprintable.size
+    :crosses_edge(at) => at < marks.size and not marks[at].ink.is_within(label.bounds)
+    :margin_crosses_edge(at) => at < marks.size
+      and marks[at].ink.is_within(label.bounds)
+      and not marks[at].reserved.is_within(label.bounds)
+    :collides(first, second) =>
+      first < second < marks.size and marks[first].ink.overlaps(marks[second].ink)
+    :enters_margin(at, barcode) => at != barcode
+      and max(at, barcode) < marks.size
+      and marks[at].ink.overlaps(marks[barcode].reserved)
+      and not marks[at].ink.overlaps(marks[barcode].ink)
+  }
+}
+
 pub fn find(label: Label) -> List<Fault> {
   claim result.is_empty() == prints_cleanly(label)
+  claim every fault in result { is_real(fault, label) }
 
   var found = List<Fault>()
   for at in 0..label.unprintable.size { found.push(:unprintable(at)) }
@@ -49,6 +68,7 @@ pub fn find(label: Label) -> List<Fault> {
 fn faults_of_mark(label: Label, at: Size) -> List<Fault> {
   require at < label.marks.size
   claim result.is_empty() == is_well_placed(label, at)
+  claim every fault in result { is_real(fault, label) }
 
   mark = label.marks[at]
   var found = List<Fault>()
