@@ -6,10 +6,38 @@ pub data Product { line: Int, cells: List<Text> }
 
 pub data ProductList { columns: List<Text>, products: List<Product> }
 
+// The first row names the columns, and every other row is a product, in order.
+pub spec fn ProductList.has_rows_of(self, text: [u8]) -> Bool {
+  rows = csv.table_of(csv.without_bom(text, true), ',')
+  if rows.is_empty() { return @products.is_empty() }
+  csv.has_same_cells([@columns] + @products.map(product => product.cells), rows)
+}
+
 // Every product has a cell for each column, or this fails.
 pub fn parse(text: Str) -> ProductList {
+  claim if succeeds { result.has_rows_of(text) }
+  claim if succeeds {
+    every product in result.products { product.cells.size == result.columns.size }
+  }
+
   var rows = csv.named_reader(text, ','), products = List<Product>()
-  while rows.next() { products.push(Product { line: rows.line, cells: rows.row }) }
+  spec whole = csv.table_of(csv.without_bom(text, true), ',')
+  while rows.next() {
+    invariant not rows.is_exact() and rows.separator_byte() == ','
+    invariant if whole.is_empty() {
+      products.is_empty() and rows.remaining() == ""
+    } else {
+      products.size < whole.size
+        and whole[products.size + 1..] == csv.table_of(rows.remaining(), ',')
+        and csv.has_same_cells(
+          [rows.names] + products.map(product => product.cells),
+          whole[..products.size + 1],
+        )
+    }
+
+    products.push(Product { line: rows.line, cells: rows.row })
+  }
+
   ProductList { columns: rows.names, products }
 }
 
@@ -26,3 +54,8 @@ test "products keep their lines, and quoted cells their commas" {
 }
 
 expect parse("sku,name\nA1") fails csv.ParseError { line: 2, kind: :wrong_cell_count }
+
+test "a blank line isn't a product, but a row of empty cells is" {
+  expect parse("ean\n\n\"\"\n").products == [Product { line: 3, cells: [""] }]
+  expect parse("sku,name\n\n,\n").products == [Product { line: 3, cells: ["", ""] }]
+}
