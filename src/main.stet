@@ -10,10 +10,10 @@ import system { Stdout }
 import ./compare { Disagreement }
 import ./form { Form }
 import ./preview
-import ./products { ProductList }
+import ./products { Product, ProductList }
 import ./report
 import ./template { Mistake }
-import ./verdict { Verdict }
+import ./verdict { Verdict, is_clean }
 
 // Checks shelf label templates.
 type Command =
@@ -44,7 +44,11 @@ fn Stopped.report(self) -> u8 {
 }
 
 // Templates and product lists are other people's text, which mustn't control the terminal.
-fn print(line: Str) { Console.print(printf.replace_control_chars(line)) }
+fn print(line: Str) {
+  claim Console.print(printf.replace_control_chars(line)) called
+
+  Console.print(printf.replace_control_chars(line))
+}
 
 fn read_file(file: cli.File) -> List<u8> {
   io.read(file.path()) catch e {
@@ -88,26 +92,85 @@ fn run_labels(products_file: cli.File, templates: [cli.File], only: Text?, is_pr
     }
   }
 
-  var refused_count = 0
-  for product in list.products {
-    var is_refused = false
-    for at, form in forms {
-      verdict = Verdict(form, product)
-      if not verdict.faults.is_empty() { is_refused = true }
-      if is_preview or not verdict.faults.is_empty() {
-        print_label("{product.title()} on {templates[at]}", verdict, is_preview)
-      }
-    }
+  report_products(list.products, forms, templates, is_preview)
+}
 
-    if is_refused { refused_count += 1 }
+spec fn is_all_clean(forms: [Form], product: Product) -> Bool {
+  every form in forms { is_clean(form, product) }
+}
+
+// The line that names this product and template was printed, with this outcome.
+spec fn was_named(product: Product, template: cli.File, outcome: Str) -> Bool {
+  name = product.cells.first() else ""
+  any print(line) returned _ {
+    line == "{name} (line {product.line}) on {template}: {outcome}"
+  }
+}
+
+fn report_products(
+  products: [Product],
+  forms: [Form],
+  templates: [cli.File],
+  is_preview: Bool,
+) -> u8 {
+  require forms.size == templates.size
+  claim result == if every product in products { is_all_clean(forms, product) } { 0 } else { 1 }
+  claim every product in products {
+    every at, form in forms {
+      is_clean(form, product) or was_named(product, templates[at], "REFUSED")
+    }
+  }
+
+  claim before report.summary(refused, checked) {
+    checked == products.size
+      and refused == products.count(product => not is_all_clean(forms, product))
+  }
+
+  var refused_count = 0
+  for product in products {
+    if report_product(product, forms, templates, is_preview) { refused_count += 1 }
   }
 
   if is_preview { print(preview.legend) }
-  print(report.summary(refused_count, list.products.size))
+  print(report.summary(refused_count, products.size))
   if refused_count == 0 { all_clean } else { label_refused }
 }
 
+// Returns true if any of its labels is refused.
+fn report_product(
+  product: Product,
+  forms: [Form],
+  templates: [cli.File],
+  is_preview: Bool,
+) -> Bool {
+  require forms.size == templates.size
+  claim result == not is_all_clean(forms, product)
+  claim before print_label(title, verdict, _) {
+    any at, form in forms {
+      title == "{product.title()} on {templates[at]}"
+        and verdict.faults.is_empty() == is_clean(form, product)
+    }
+  }
+
+  claim every at, form in forms {
+    is_clean(form, product) or was_named(product, templates[at], "REFUSED")
+  }
+
+  var is_refused = false
+  for at, form in forms {
+    verdict = Verdict(form, product)
+    if not verdict.faults.is_empty() { is_refused = true }
+    if is_preview or not verdict.faults.is_empty() {
+      print_label("{product.title()} on {templates[at]}", verdict, is_preview)
+    }
+  }
+
+  is_refused
+}
+
 fn print_label(title: Str, verdict: Verdict, is_preview: Bool) {
+  claim print("{title}: {if verdict.faults.is_empty() { "ok" } else { "REFUSED" }}") called
+
   print("{title}: {if verdict.faults.is_empty() { "ok" } else { "REFUSED" }}")
   for fault in verdict.faults { print("  {report.describe(fault, verdict.label)}") }
   if is_preview {
