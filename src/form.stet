@@ -21,18 +21,17 @@ pub fn BadContent.description(self) -> Text {
   }
 }
 
+// Every box is kept as the readers gave it. None of its content is lost, and each placeholder has
+// the column of its name.
+pub spec fn Form.is_made_from(self, template: Template, columns: [Text]) -> Bool {
+  @width == template.width
+    and @height == template.height
+    and @slots.map(slot => slot.box) == template.boxes
+    and every slot in @slots { spelled(slot.pieces, columns) == slot.box.content }
+}
+
 pub fn Form.new(template: Template, columns: [Text]) -> Form {
-  // Every box is kept as the readers gave it.
-  claim if succeeds {
-    result.width == template.width and result.height == template.height
-  }
-
-  claim if succeeds { result.slots.map(slot => slot.box) == template.boxes }
-
-  // None of a box's content is lost, and each placeholder has the column of its name.
-  claim if succeeds {
-    every slot in result.slots { spelled(slot.pieces, columns) == slot.box.content }
-  }
+  claim if succeeds { result.is_made_from(template, columns) }
 
   var slots = List<Slot>()
   for box in template.boxes {

@@ -9,6 +9,7 @@ import printf
 import system { Stdout }
 import ./compare { Disagreement }
 import ./form { Form }
+import ./old_module { OldModule }
 import ./preview
 import ./products { Product, ProductList }
 import ./report
@@ -37,7 +38,8 @@ const bad_input: u8 = 2
 const readers_disagree: u8 = 3
 const output_lost: u8 = 4
 
-type Stopped { exit_code: u8, message: Text }
+// A run that stops early can't be taken for one that judged every label.
+type Stopped { exit_code: u8, message: Text } where exit_code >= 2
 
 fn Stopped.report(self) -> u8 {
   io.report(@exit_code, "labels: {system.unquoted_line(@message)}")
@@ -61,12 +63,26 @@ fn bad_file(file: cli.File, why: Str) -> Stopped {
 }
 
 fn load_products(file: cli.File) -> ProductList {
+  claim if succeeds {
+    any io.read(path, _) returned bytes { path == file.path() and result.has_rows_of(bytes) }
+  }
+
   bytes = read_file(file)
   text = bytes.utf8() else fail bad_file(file, "it isn't UTF-8")
   products.parse(text) catch e { fail bad_file(file, "{e}") }
 }
 
 fn load_form(file: cli.File, columns: [Text]) -> Form {
+  // The form has exactly the boxes that the old reader makes of this file.
+  claim if succeeds {
+    any io.read(path, _) returned source {
+      path == file.path()
+        and any OldModule.read(asked) returned theirs {
+          asked == source and result.is_made_from(theirs, columns)
+        }
+    }
+  }
+
   source = read_file(file)
   template = compare.agreed_template(source) catch e {
     fail match e {
@@ -83,6 +99,27 @@ fn load_form(file: cli.File, columns: [Text]) -> Form {
 
 // Every file is read before anything is printed, so a bad one can't leave half a report.
 fn run_labels(products_file: cli.File, templates: [cli.File], only: Text?, is_preview: Bool) -> u8 {
+  claim if succeeds { last report_products returned code and code == result }
+
+  // What's judged is what was loaded, less only the products that --only leaves out.
+  claim before report_products(judged, _, _, _) {
+    any load_products(file) returned list {
+      file == products_file
+        and judged
+          == if only is some(name) {
+            list.products.filter(product => product.cells.first() == name)
+          } else {
+            list.products
+          }
+    }
+  }
+
+  claim before report_products(_, forms, files, _) {
+    files == templates and forms.size == templates.size and any load_products(_) returned list {
+      every at, form in forms { load_form(templates[at], list.columns) returned form }
+    }
+  }
+
   var list = load_products(products_file)
   forms = templates.map(file => load_form(file, list.columns))
   if only is some(name) {
@@ -99,11 +136,11 @@ spec fn is_all_clean(forms: [Form], product: Product) -> Bool {
   every form in forms { is_clean(form, product) }
 }
 
-// The line that names this product and template was printed, with this outcome.
-spec fn was_named(product: Product, template: cli.File, outcome: Str) -> Bool {
+// The line that refuses this product on this template was printed.
+spec fn was_named(product: Product, template: cli.File) -> Bool {
   name = product.cells.first() else ""
   any print(line) returned _ {
-    line == "{name} (line {product.line}) on {template}: {outcome}"
+    line == "{name} (line {product.line}) on {template}: REFUSED"
   }
 }
 
@@ -116,9 +153,7 @@ fn report_products(
   require forms.size == templates.size
   claim result == if every product in products { is_all_clean(forms, product) } { 0 } else { 1 }
   claim every product in products {
-    every at, form in forms {
-      is_clean(form, product) or was_named(product, templates[at], "REFUSED")
-    }
+    every at, form in forms { is_clean(form, product) or was_named(product, templates[at]) }
   }
 
   claim before report.summary(refused, checked) {
@@ -145,6 +180,8 @@ fn report_product(
 ) -> Bool {
   require forms.size == templates.size
   claim result == not is_all_clean(forms, product)
+
+  // No label is shown with the wrong verdict, and no refused one is left out.
   claim before print_label(title, verdict, _) {
     any at, form in forms {
       title == "{product.title()} on {templates[at]}"
@@ -152,9 +189,7 @@ fn report_product(
     }
   }
 
-  claim every at, form in forms {
-    is_clean(form, product) or was_named(product, templates[at], "REFUSED")
-  }
+  claim every at, form in forms { is_clean(form, product) or was_named(product, templates[at]) }
 
   var is_refused = false
   for at, form in forms {
@@ -180,6 +215,10 @@ fn print_label(title: Str, verdict: Verdict, is_preview: Bool) {
 }
 
 fn run_compare(templates: [cli.File]) -> u8 {
+  // A disagreement is never hidden by another outcome, and 0 means that no file was passed over.
+  claim (result == 3) == any compare.both_readers(_) returned both { both.by_new != both.by_old }
+  claim result != 0 or compare.both_readers.calls.size == templates.size
+
   var exit_code = all_clean
   for file in templates {
     source = read_file(file) catch e {
@@ -198,6 +237,19 @@ fn run_compare(templates: [cli.File]) -> u8 {
 }
 
 fn run(command: Command) -> u8 {
+  claim if succeeds {
+    match command {
+      :check(list, templates) => run_labels(list, templates, none, false) returned result
+      :preview(list, templates, selection) =>
+        run_labels(list, templates, selection.only, true) returned result
+      :compare(templates) => run_compare(templates) returned result
+    }
+  }
+
+  // It returns a code only after the last line has been written out.
+  claim if succeeds { Stdout.flush returned :done }
+  claim before Console.print(_) { Stdout.flush never called }
+
   exit_code = match command {
     :check(products, templates) => run_labels(products, templates, none, is_preview: false)
     :preview(products, templates, selection) =>
@@ -214,6 +266,11 @@ fn run(command: Command) -> u8 {
 }
 
 fn main() -> u8 {
+  // Once the command line is understood, only a whole run exits with 0 or 1.
+  claim result >= 2
+    or cli.read<Command> failed _
+    or any cli.read<Command>(_, _, _, _, _) returned command { run(command) returned result }
+
   command = cli.read<Command>("labels") catch e { return cli.report(e) }
   run(command) catch e { e.report() }
 }

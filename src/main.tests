@@ -134,3 +134,27 @@ test "preview refuses a product that isn't in the list" {
   Env.arguments = ["preview", "list", "shelf", "--only", "Z9"]
   expect main() == 2 and Log.lines == [`labels: list: no product is named "Z9"`]
 }
+
+test "lost output exits with 4, whatever the verdict was" {
+  Env.arguments = match each(0..3) {
+    0 => ["check", "list", "shelf"]
+    1 => ["preview", "list", "shelf", "--only", "A1"]
+    else => ["compare", "shelf"]
+  }
+
+  Stdout.lost = true
+  expect main() == 4 and Log.lines == ["labels: the output is incomplete"]
+}
+
+test "a wrong command line exits with 2, and not as if labels had passed" {
+  Env.arguments = [each("check", "preview", "print"), "list"]
+  expect main() == 2 and Stdout.out == ""
+}
+
+test "--only keeps every product of that name, and no longer name" {
+  Fs.files["list"] = "sku,name\nA1,Tea\nA10,Tea\nA1,Extra strong breakfast tea\n".bytes
+  Env.arguments = ["preview", "list", "shelf", "--only", "A1"]
+  expect main() == 1
+  expect Stdout.out.lines().filter(line => line.starts_with("A1")).join("|")
+    == "A1 (line 2) on shelf: ok|A1 (line 4) on shelf: REFUSED"
+}
