@@ -57,11 +57,44 @@ pub fn find(label: Label) -> List<Fault> {
   claim result.is_empty() == prints_cleanly(label)
   claim every fault in result { is_real(fault, label) }
 
+  // One fault never hides another.
+  claim every fault: Fault {
+    if is_real(fault, label) { result.has(fault) }
+  }
+
   var found = List<Fault>()
-  for at in 0..label.unprintable.size { found.push(:unprintable(at)) }
-  for at in 0..label.marks.size { found.append(faults_of_mark(label, at)) }
+  for at in 0..label.unprintable.size {
+    invariant every fault: Fault {
+      if fault is :unprintable(done) and done < at { found.has(fault) }
+    }
+
+    found.push(:unprintable(at))
+  }
+
+  for at in 0..label.marks.size {
+    invariant every fault: Fault {
+      if is_real(fault, label) and last_mark(fault) < at { found.has(fault) }
+    }
+
+    found.append(faults_of_mark(label, at))
+  }
 
   found
+}
+
+spec fn last_mark(fault: Fault) -> Int {
+  match fault {
+    :unprintable(_) => -1
+    :crosses_edge(at) | :margin_crosses_edge(at) => at
+    :collides(first, second) | :enters_margin(first, second) => max(first, second)
+  }
+}
+
+spec fn other_mark(fault: Fault) -> Int {
+  match fault {
+    :collides(first, second) | :enters_margin(first, second) => min(first, second)
+    else => -1
+  }
 }
 
 // Each pair of marks is looked at once, from the later one.
@@ -69,6 +102,9 @@ fn faults_of_mark(label: Label, at: Size) -> List<Fault> {
   require at < label.marks.size
   claim result.is_empty() == is_well_placed(label, at)
   claim every fault in result { is_real(fault, label) }
+  claim every fault: Fault {
+    if is_real(fault, label) and last_mark(fault) == at { result.has(fault) }
+  }
 
   mark = label.marks[at]
   var found = List<Fault>()
@@ -79,6 +115,12 @@ fn faults_of_mark(label: Label, at: Size) -> List<Fault> {
   }
 
   for other_at in 0..at {
+    invariant every fault: Fault {
+      if is_real(fault, label) and last_mark(fault) == at and other_mark(fault) < other_at {
+        found.has(fault)
+      }
+    }
+
     other = label.marks[other_at]
     if mark.ink.overlaps(other.ink) {
       found.push(:collides(other_at, at))

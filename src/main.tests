@@ -158,3 +158,18 @@ test "--only keeps every product of that name, and no longer name" {
   expect Stdout.out.lines().filter(line => line.starts_with("A1")).join("|")
     == "A1 (line 2) on shelf: ok|A1 (line 4) on shelf: REFUSED"
 }
+
+test "check gives every reason for a refusal" {
+  Fs.files["shelf"] = `L203,300,100 Ud M-1,0 T"{sku}" T"{name}"`.bytes
+  Fs.files["list"] = "sku,name\nA1,Tea\n".bytes
+  Env.arguments = ["check", "list", "shelf"]
+  expect main() == 1
+  expect Stdout.out == """
+    A1 (line 2) on shelf: REFUSED
+      text "A1" (template line 1) crosses the left edge by 1 dot
+      text "Tea" (template line 1) crosses the left edge by 1 dot
+      text "A1" (template line 1) collides with text "Tea" (template line 1)
+    1 product checked, 1 won't print cleanly
+
+    """
+}

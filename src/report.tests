@@ -25,4 +25,15 @@ test "a field that can't be drawn says why" {
   expect described(`E"1"`) == `EAN-13 "1" (template line 1) needs exactly 13 digits`
 }
 
+test "each of a label's faults is described, with its own field" {
+  expect described(`T"ok" M0,100 E"1" C"" M390,100 T"1"`).split_text("; ").list() == [
+    `EAN-13 "1" (template line 1) needs exactly 13 digits`,
+    `Code 128 "" (template line 1) has nothing to encode`,
+    `text "1" (template line 1) crosses the right edge by 10 dots`,
+  ]
+  expect described(`M370,100 T"2" M385,100 T"1"`)
+    == `text "1" (template line 1) crosses the right edge by 5 dots; `
+      + `text "2" (template line 1) collides with text "1" (template line 1)`
+}
+
 expect summary(1, 1) == "1 product checked, 1 won't print cleanly"
