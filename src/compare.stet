@@ -9,6 +9,10 @@ pub type Outcome = accepted(Template) | refused(Mistake)
 pub data Comparison { by_new: Outcome, by_old: Outcome }
 
 pub fn both_readers(source: [u8]) -> Comparison {
+  // Each side is its own reader's answer.
+  claim if result.by_new is :accepted(ours) { reader.read(source) returned ours }
+  claim if result.by_old is :accepted(theirs) { OldModule.read(source) returned theirs }
+
   Comparison {
     by_new: Outcome.accepted(reader.read(source)) catch mistake { :refused(mistake) },
     by_old: Outcome.accepted(OldModule.read(source)) catch mistake { :refused(mistake) },
@@ -21,6 +25,7 @@ pub data Disagreement {}
 
 // Returns the new reader's boxes, but only if they're also the old reader's.
 pub fn agreed_template(source: [u8]) -> Template {
+  claim if succeeds { reader.read(source) returned result }
   claim if succeeds {
     any OldModule.read(asked) returned theirs { asked == source and theirs == result }
   }
@@ -37,20 +42,25 @@ pub fn agreed_template(source: [u8]) -> Template {
 pub fn Comparison.report(self) -> List<Text> {
   var lines = List<Text>()
   if @by_new is :accepted(ours) and @by_old is :accepted(theirs) {
-    lines.push(side_by_side(describe_label(ours), describe_label(theirs)))
+    is_same_size = ours.width == theirs.width and ours.height == theirs.height
+    lines.push(side_by_side(is_same_size, describe_label(ours), describe_label(theirs)))
     for at in 0..max(ours.boxes.size, theirs.boxes.size) {
-      lines.push(side_by_side(describe_box(ours.boxes, at), describe_box(theirs.boxes, at)))
+      is_same = ours.boxes.get(at) == theirs.boxes.get(at)
+      lines.push(
+        side_by_side(is_same, describe_box(ours.boxes, at), describe_box(theirs.boxes, at))
+      )
     }
   } else {
-    lines.push(side_by_side(describe_outcome(@by_new), describe_outcome(@by_old)))
+    lines.push(side_by_side(@is_same(), describe_outcome(@by_new), describe_outcome(@by_old)))
   }
 
   lines.push(if @is_same() { "the readers agree" } else { "THE READERS DISAGREE" })
   lines
 }
 
-fn side_by_side(ours: Str, theirs: Str) -> Text {
-  if ours == theirs { "same     {ours}" } else { "DIFFERS  {ours}; the old reader has {theirs}" }
+// Two descriptions can be equal though the values aren't, if the content isn't UTF-8.
+fn side_by_side(is_same: Bool, ours: Str, theirs: Str) -> Text {
+  if is_same { "same     {ours}" } else { "DIFFERS  {ours}; the old reader has {theirs}" }
 }
 
 fn describe_outcome(outcome: Outcome) -> Text {
@@ -64,7 +74,6 @@ fn describe_label(template: Template) -> Text {
   "label of {template.width} x {template.height} dots"
 }
 
-// This has to show all of a box, since `side_by_side` compares the descriptions.
 fn describe_box(boxes: [FieldBox], at: Int) -> Text {
   box = boxes.get(at) else return "no box"
   "line {box.line}: {box.kind.title} at {box.anchor.x},{box.anchor.y}, "

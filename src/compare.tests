@@ -35,3 +35,31 @@ test "a template that only one reader accepts is a difference" {
     "THE READERS DISAGREE",
   ]
 }
+
+test "a change to any part of a box is shown" {
+  whole = reader.read(source)
+  var changed = copy whole
+  edit box = changed.boxes[1]
+  match each(0..9) {
+    0 => box.kind = :code128
+    1 => box.anchor.x += 1
+    2 => box.anchor.y += 1
+    3 => box.rotation = :north
+    4 => box.align = :right
+    5 => box.height += 1
+    6 => box.bar_width += 1
+    7 => box.content.push('c')
+    else => box.line += 1
+  }
+
+  lines = Comparison { by_new: :accepted(whole), by_old: :accepted(changed) }.report()
+  (ours, theirs) = lines[2].trim_prefix("DIFFERS  ").cut_text("; the old reader has ")
+  expect theirs is some(text) and text != ours
+  expect lines[1].starts_with("same") and lines[3] == "THE READERS DISAGREE"
+}
+
+test "contents that aren't UTF-8 differ, though they're shown alike" {
+  ours = Outcome.accepted(reader.read(concat([`L203,580,400 T"`, [0xa3], `"`])))
+  theirs = Outcome.accepted(reader.read(concat([`L203,580,400 T"`, [0xa4], `"`])))
+  expect Comparison { by_new: ours, by_old: theirs }.report()[1].starts_with("DIFFERS")
+}
