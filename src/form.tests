@@ -15,3 +15,19 @@ expect fill(`{Name}`) fails BadContent { line: 2, trouble: :no_column("Name") }
 expect fill(`{}`) fails BadContent { line: 2, trouble: :no_column("") }
 expect fill(`a {name`) fails BadContent { line: 2, trouble: :unclosed_brace }
 expect fill([0xa3]) fails BadContent { line: 2, trouble: :not_utf8 }
+
+test "any column can be named, and its cell lands between the literals" (name: Text, cell: Text) {
+  column = "of {name.replace("}", ")")}"
+  slot = Slot {
+    box: reader.read(`L203,99,99 T""`).boxes[0],
+    pieces: split_content("<\{{column}}>", ["sku", column]),
+  }
+
+  expect slot.filled(Product { line: 2, cells: ["A1", cell] }) == "<{cell}>"
+}
+
+test "bad content is explained" {
+  troubles = [Trouble.not_utf8, :unclosed_brace]
+  expect troubles.map(trouble => BadContent { line: 4, trouble }.description())
+    == ["line 4: the content isn't UTF-8", "line 4: a \{ has no } after it"]
+}

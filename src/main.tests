@@ -121,6 +121,7 @@ test "preview draws every label, refused or not" {
   expect main() == 1 and Stdout.out.utf8_lossy().count("┌") == 3
   expect Stdout.out.starts_with("A1 (line 2) on shelf: ok\n┌") and Stdout.out.contains("·Tea·")
   expect Stdout.out.contains("B2 (line 3) on shelf: REFUSED\n  text")
+  expect Stdout.out.ends_with("{preview.legend}\n3 products checked, 1 won't print cleanly\n")
 }
 
 test "preview can draw just one product" {

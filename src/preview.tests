@@ -70,3 +70,21 @@ test "any label is drawn as a neat rectangle, with a ! just if it crosses an edg
   expect lines.any(line => line.contains("!"))
     == faults.find(label).any(fault => fault is :crosses_edge(_) | :margin_crosses_edge(_))
 }
+
+test "a ! is on the edge that's crossed, and on no other" {
+  (at, edge) = each(("-1,80", 0), ("361,80", 1), ("180,-1", 2), ("180,166", 3))
+  rows = draw(label_of("M{at} T\"12\""))
+  flagged = [
+    rows.any(row => row.starts_with("!")),
+    rows.any(row => row.ends_with("!")),
+    rows[0].contains("!"),
+    rows[rows.size - 1].contains("!"),
+  ]
+
+  for side, is_flagged in flagged { expect is_flagged == (side == edge) }
+}
+
+test "bars turn with their barcode" {
+  turned = picture(`M200,50 R90 C"A"`)
+  expect turned.contains("▀") and not turned.contains("▌")
+}

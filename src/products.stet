@@ -59,3 +59,8 @@ test "a blank line isn't a product, but a row of empty cells is" {
   expect parse("ean\n\n\"\"\n").products == [Product { line: 3, cells: [""] }]
   expect parse("sku,name\n\n,\n").products == [Product { line: 3, cells: ["", ""] }]
 }
+
+test "a product's line is the file's, even after a cell that spans lines" {
+  list = parse("sku,name\nA1,\"two\nlines\"\nB2,Tea\n")
+  expect list.products.map(product => product.line) == [2, 4]
+}
