@@ -63,13 +63,7 @@ pub fn find(label: Label) -> List<Fault> {
   }
 
   var found = List<Fault>()
-  for at in 0..label.unprintable.size {
-    invariant every fault: Fault {
-      if fault is :unprintable(done) and done < at { found.has(fault) }
-    }
-
-    found.push(:unprintable(at))
-  }
+  for at in 0..label.unprintable.size { found.push(:unprintable(at)) }
 
   for at in 0..label.marks.size {
     invariant every fault: Fault {

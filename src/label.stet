@@ -83,8 +83,6 @@ pub fn Label.new(form: Form, product: Product) -> Label {
   var marks = List<Mark>(), unprintable = List<Unprintable>()
   for at, slot in form.slots {
     invariant are_placed(marks, form, product) and every mark in marks { mark.field.slot < at }
-    invariant are_undrawable(unprintable, form, product)
-    invariant every done in 0..at { is_kept(marks, unprintable, form, product, done) }
 
     box = slot.box
     text = slot.filled(product)

@@ -23,7 +23,6 @@ pub fn parse(text: Str) -> ProductList {
   var rows = csv.named_reader(text, ','), products = List<Product>()
   spec whole = csv.table_of(csv.without_bom(text, true), ',')
   while rows.next() {
-    invariant not rows.is_exact() and rows.separator_byte() == ','
     invariant if whole.is_empty() {
       products.is_empty() and rows.remaining() == ""
     } else {

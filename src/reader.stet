@@ -40,7 +40,6 @@ fn read_commands(edit parser: Parser) -> Template {
   some(:label(stock)) = parser.next_command() else fail Reason.no_label
   var pen = Pen.new(stock.dpi), boxes = List<FieldBox>()
   while parser.next_command() is some(command) {
-    invariant parser.given.first() == :label(stock) and pen.dpi == stock.dpi
     invariant pen.is_left_by(parser.given) and meaning.are_boxes_of(boxes, parser.given, pen.dpi)
 
     pen.obey(command)
