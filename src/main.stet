@@ -271,6 +271,8 @@ fn main() -> u8 {
     or cli.read<Command> failed _
     or any cli.read<Command>(_, _, _, _, _) returned command { run(command) returned result }
 
+  claim every run(_) returned code { result == code }
+
   command = cli.read<Command>("labels") catch e { return cli.report(e) }
   run(command) catch e { e.report() }
 }

@@ -12,6 +12,9 @@ pub fn Verdict.new(form: Form, product: Product) -> Verdict {
   claim if result.faults.is_empty() { is_clean(form, product) }
   claim if is_clean(form, product) { result.faults.is_empty() }
 
+  // So what's proved of laying out and of finding faults is true of the verdict's parts.
+  claim identical(result.label, Label(form, product)) and result.faults == faults.find(result.label)
+
   label = Label(form, product)
   found = faults.find(label)
   Verdict { label, faults: found }
