@@ -219,6 +219,10 @@ fn run_compare(templates: [cli.File]) -> u8 {
   claim (result == 3) == any compare.both_readers(_) returned both { both.by_new != both.by_old }
   claim result != 0 or compare.both_readers.calls.size == templates.size
 
+  // A bad file doesn't keep a later one from being compared.
+  claim every file in templates { read_file(file) called }
+  claim after read_file(_) returned source { compare.both_readers(source) called }
+
   var exit_code = all_clean
   for file in templates {
     source = read_file(file) catch e {
