@@ -88,3 +88,16 @@ test "bars turn with their barcode" {
   turned = picture(`M200,50 R90 C"A"`)
   expect turned.contains("▀") and not turned.contains("▌")
 }
+
+fn picture_of_template(source: Str) -> Text {
+  draw(Label(Form(reader.read(source), []), Product { line: 2, cells: [] })).join("\n")
+}
+
+test "lines of small print on a large label each get a row" {
+  drawn = picture_of_template(`L203,1000,500 S6 M20,20 T"Contains nuts" N T"Keep chilled"`)
+  expect drawn.contains("Contains") and drawn.contains("nuts") and drawn.contains("chilled")
+}
+
+test "small print at the very edge of a large label is drawn" {
+  expect picture_of_template(`L203,1000,1500 S6 M20,1478 T"Best before"`).contains("Best")
+}
