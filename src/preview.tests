@@ -1,4 +1,4 @@
-import ./commands { Command, Field, Stock }
+import ./commands { Align, Command, Field, Rotation, Stock }
 import ./faults
 import ./form { Form }
 import ./helpers { label_of }
@@ -89,9 +89,11 @@ test "bars turn with their barcode" {
   expect turned.contains("▀") and not turned.contains("▌")
 }
 
-fn picture_of_template(source: Str) -> Text {
-  draw(Label(Form(reader.read(source), []), Product { line: 2, cells: [] })).join("\n")
+fn label_from(source: Str) -> Label {
+  Label(Form(reader.read(source), []), Product { line: 2, cells: [] })
 }
+
+fn picture_of_template(source: Str) -> Text { draw(label_from(source)).join("\n") }
 
 test "lines of small print on a large label each get a row" {
   drawn = picture_of_template(`L203,1000,500 S6 M20,20 T"Contains nuts" N T"Keep chilled"`)
@@ -100,4 +102,40 @@ test "lines of small print on a large label each get a row" {
 
 test "small print at the very edge of a large label is drawn" {
   expect picture_of_template(`L203,1000,1500 S6 M20,1478 T"Best before"`).contains("Best")
+}
+
+type Inset = Int where 0 <= it <= 100  // in dots
+type SmallPoints = Int where 4 <= it <= 12
+
+data Sample { x: Inset, y: Inset, points: SmallPoints, rotation: Rotation, align: Align }
+
+// One command's four digits don't reach across the largest label.
+fn move_to(x: Int, y: Int) -> Text { "R0 M{x % 3},{y % 3}" + " J{x / 3},{y / 3}".repeat(3) }
+
+// The fields crowd into one corner. The first is a barcode, and each other is a letter of its own.
+test "every field of a clean label is in its preview" (
+  stock: Stock,
+  corner: (Bool, Bool),
+  samples: [Sample; 8],
+) {
+  var source = "L{stock.dpi},{stock.width},{stock.height} Ud W1"
+  bounds = label_from(source).bounds
+  for at, sample in samples {
+    x = if corner.0 { bounds.right - sample.x } else { Int(sample.x) }
+    y = if corner.1 { bounds.bottom - sample.y } else { Int(sample.y) }
+    field = if at == 0 { "H{sample.points} C" } else { "S{sample.points} T" }
+    longer = "{source} {move_to(x, y)} R{sample.rotation.degrees} A{sample.align.name[..1]} "
+      + "{field}\"{Char(u8('a' + at))}\""
+    if faults.find(label_from(longer)).is_empty() { source = longer }
+  }
+
+  label = label_from(source)
+  drawn = draw(label).join("\n")
+  for mark in label.marks {
+    if mark.field.kind is :text {
+      expect drawn.count(mark.field.text) == 1
+    } else {
+      expect drawn.contains("▌") or drawn.contains("▀")
+    }
+  }
 }
