@@ -6,8 +6,11 @@ import ./label { Label, Mark }
 
 pub const legend = "· text's box   ▌ ▀ bars   ░ blank margin   # clash   ! edge is crossed"
 
-// How many dots one cell stands for.
-data Scale { dots_across: Int, dots_down: Int }
+// Turns dots into cells, in one direction. It keeps edges in order, so fields that share no dot
+// share no cell. There's an extra cell just before each of `extra_cells`, which are in dots.
+data Axis { dots_per_cell: Int, extra_cells: List<Int> }
+
+data Scale { across: Axis, down: Axis }
 
 // The label is at columns 0..width and rows 0..height, and the frame is one cell outside that.
 data Canvas { width: Int, height: Int, rows: List<List<Char>> }
@@ -73,22 +76,39 @@ fn choose_scale(label: Label) -> Scale {
     }
   }
 
-  Scale { dots_across: max(across, usual.ceil_div(2)), dots_down: max(down, usual) }
-}
-
-// Rounds each edge to the nearest cell, but keeps at least one cell each way.
-fn Scale.cells(self, rect: Rect) -> Rect {
-  left = nearest_cell(rect.left, @dots_across)
-  top = nearest_cell(rect.top, @dots_down)
-  Rect {
-    left,
-    top,
-    right: max(nearest_cell(rect.right, @dots_across), left + 1),
-    bottom: max(nearest_cell(rect.bottom, @dots_down), top + 1),
+  inks = label.marks.filter_map(mark => shared(mark.ink, label.bounds))
+  Scale {
+    across: Axis(max(across, usual.ceil_div(2)), inks.map(ink => (ink.left, ink.right))),
+    down: Axis(max(down, usual), inks.map(ink => (ink.top, ink.bottom))),
   }
 }
 
-fn nearest_cell(dots: Int, per_cell: Int) -> Int { (dots + per_cell / 2).floor_div(per_cell) }
+// A span that would round to nothing gets an extra cell. Taking them by their ends adds the fewest.
+fn Axis.new(dots_per_cell: Int, spans: [(Int, Int)]) -> Axis {
+  var axis = Axis { dots_per_cell, extra_cells: [] }
+  for (start, end) in spans.sorted_by(span => span.1) {
+    if axis.edge(start) == axis.edge(end) { axis.extra_cells.push(end) }
+  }
+
+  axis
+}
+
+fn Axis.edge(self, dots: Int) -> Int {
+  nearest = (dots + @dots_per_cell / 2).floor_div(@dots_per_cell)
+  nearest + @extra_cells.count(extra => extra <= dots)
+}
+
+// A margin or a clash may round to nothing, so this keeps at least one cell each way.
+fn Scale.cells(self, rect: Rect) -> Rect {
+  left = @across.edge(rect.left)
+  top = @down.edge(rect.top)
+  Rect {
+    left,
+    top,
+    right: max(@across.edge(rect.right), left + 1),
+    bottom: max(@down.edge(rect.bottom), top + 1),
+  }
+}
 
 fn Canvas.new(width: Int, height: Int) -> Canvas {
   var rows: List<List<Char>> = ["┌{"─".repeat(width)}┐".char_list()]

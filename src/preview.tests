@@ -65,7 +65,12 @@ test "any label is drawn as a neat rectangle, with a ! just if it crosses an edg
   template = reader.read(OldModule.save(commands)) catch Mistake(_) { return }
   label = Label(Form(template, []), Product { line: 2, cells: [] })
   lines = draw(label)
-  expect lines.size <= 62 and lines[0].char_count() <= 122
+
+  // Only a field that's thinner than an unstretched cell can add a row or a column.
+  cell = max(label.bounds.right, label.bounds.bottom).ceil_div(60)
+  inks = label.marks.filter_map(mark => shared(mark.ink, label.bounds))
+  expect lines.size <= 62 + inks.count(ink => ink.bottom - ink.top < 2 * cell)
+  expect lines[0].char_count() <= 122 + inks.count(ink => ink.right - ink.left < cell)
   expect lines.all(line => line.char_count() == lines[0].char_count())
   expect lines.any(line => line.contains("!"))
     == faults.find(label).any(fault => fault is :crosses_edge(_) | :margin_crosses_edge(_))
