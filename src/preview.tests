@@ -144,3 +144,17 @@ test "every field of a clean label is in its preview" (
     }
   }
 }
+
+test "letters that fall off the label aren't drawn on it" {
+  // There's room for 72 dots, and each W takes 34.
+  expect not picture(`M328,20 T"WWWiiiiiiiiii"`).contains("i")
+
+  // The letters that print start at the first W.
+  drawn = picture(`M-68,20 T"illicitWWWW"`)
+  expect not drawn.contains("t") and drawn.count("W") == 4
+}
+
+test "text that's just off the label doesn't hide text that's on it" {
+  drawn = picture_of_template(`L203,1000,1500 Ud S4 T"a" M0,-11 T"b"`)
+  expect drawn.contains("a") and not drawn.contains("b")
+}
