@@ -158,3 +158,34 @@ test "text that's just off the label doesn't hide text that's on it" {
   drawn = picture_of_template(`L203,1000,1500 Ud S4 T"a" M0,-11 T"b"`)
   expect drawn.contains("a") and not drawn.contains("b")
 }
+
+type Overshoot = Int where -60 <= it <= 60  // in dots
+type Letter = Int where 0 <= it < 10
+
+// Each letter is also laid out as a field by itself, which says where it prints.
+test "a preview has just the letters that are at least half on the label" (
+  letters: [Letter; 10],
+  corner: (Bool, Bool),
+  past: (Overshoot, Overshoot),
+  rotation: Rotation,
+) {
+  x = past.0 + if corner.0 { 400 } else { 0 }
+  y = past.1 + if corner.1 { 200 } else { 0 }
+  start = "M{x},{y} R{rotation.degrees}"
+  var text = "", printed = List<Char>()
+  for letter in letters {
+    char = "WiMl@jmtra".char_list()[letter]
+    ink = label_of("{start} J{font.measure(text, 35).length},0 T\"{char}\"").marks[0].ink
+    if 0 <= ink.left + ink.right <= 800 and 0 <= ink.top + ink.bottom <= 400 { printed.push(char) }
+    text.push_char(char)
+  }
+
+  var drawn = picture("{start} T\"{text}\"").char_list()
+  drawn.retain(char => char == '…' or text.char_list().has(char))
+  if rotation is :west | :north { drawn.reverse() }
+  if drawn.last() == '…' {
+    expect drawn.size < printed.size and drawn[..drawn.size - 1] == printed[..drawn.size - 1]
+  } else {
+    expect drawn == printed
+  }
+}
