@@ -29,3 +29,4 @@
 - A blank line in the product list isn't a product, even if the list has only one column.
 - Column names match exactly, and cells aren't trimmed. A placeholder with no column, or a row with too few or too many cells, stops the run before it prints anything.
 - A preview is about 60 columns wide, and is stretched up to twice as far either way to fit small or turned text. Text that still doesn't fit ends in `…`. A field that's too thin for a row or a column gets an extra one, so small print isn't to scale.
+- A preview of clipped text shows the characters whose middles are on the label.

@@ -1,10 +1,14 @@
 // Draws a label in characters. It's only a picture: verdicts come from the dots, and not from here.
 
+import ./commands { Kind, Rotation }
 import ./font
 import ./geometry { Rect }
 import ./label { Label, Mark }
 
 pub const legend = "· text's box   ▌ ▀ bars   ░ blank margin   # clash   ! edge is crossed"
+
+// The part of a field that's on the label. A barcode has no `chars`.
+data Visible { kind: Kind, rotation: Rotation, ink: Rect, chars: List<Char> }
 
 // Turns dots into cells, in one direction. It keeps edges in order, so fields that share no dot
 // share no cell. There's an extra cell just before each of `extra_cells`, which are in dots.
@@ -16,13 +20,12 @@ data Scale { across: Axis, down: Axis }
 data Canvas { width: Int, height: Int, rows: List<List<Char>> }
 
 pub fn draw(label: Label) -> List<Text> {
-  scale = choose_scale(label)
+  fields = label.marks.filter_map(mark => visible_part(mark, label.bounds))
+  scale = choose_scale(label.bounds, fields)
   area = scale.cells(label.bounds)
   var canvas = Canvas(area.right, area.bottom)
   for mark in label.marks { canvas.fill(scale.cells(mark.reserved), '░') }
-  for mark in label.marks {
-    canvas.draw_ink(mark, scale.cells(mark.ink), is_clipped: not mark.ink.is_within(label.bounds))
-  }
+  for field in fields { canvas.draw_ink(field, scale.cells(field.ink)) }
 
   // Faults are found in dots, so that rounding to cells can neither hide one nor invent one.
   for at, mark in label.marks {
@@ -52,7 +55,41 @@ fn shared(a: Rect, b: Rect) -> Rect? {
   }
 }
 
-fn is_across(mark: Mark) -> Bool { mark.field.rotation is :east | :west }
+fn is_across(rotation: Rotation) -> Bool { rotation is :east | :west }
+
+fn visible_part(mark: Mark, bounds: Rect) -> Visible? {
+  Visible {
+    kind: mark.field.kind,
+    rotation: mark.field.rotation,
+    ink: try shared(mark.ink, bounds),
+    chars: if mark.field.kind is :text { visible_chars(mark, bounds) } else { [] },
+  }
+}
+
+// The characters whose middles are on the label. Their widths differ, so this goes by dots.
+fn visible_chars(mark: Mark, bounds: Rect) -> List<Char> {
+  (ink, rotation) = (mark.ink, mark.field.rotation)
+  type_size = if is_across(rotation) { ink.bottom - ink.top } else { ink.right - ink.left }
+  var visible = List<Char>(), start = 0
+  for char in inked_chars(mark) {
+    extent = font.measure("{char}", type_size) catch _ { panic("a mark's text is in the font") }
+    along = 2 * start + extent.length  // This and the middle are in half dots.
+    (x, y) = match rotation {
+      :east => (2 * ink.left + along, ink.top + ink.bottom)
+      :south => (ink.left + ink.right, 2 * ink.top + along)
+      :west => (2 * ink.right - along, ink.top + ink.bottom)
+      :north => (ink.left + ink.right, 2 * ink.bottom - along)
+    }
+
+    if 2 * bounds.left <= x <= 2 * bounds.right and 2 * bounds.top <= y <= 2 * bounds.bottom {
+      visible.push(char)
+    }
+
+    start += extent.length
+  }
+
+  visible
+}
 
 fn inked_chars(mark: Mark) -> List<Char> {
   chars = mark.field.text.char_list()
@@ -63,20 +100,19 @@ fn inked_chars(mark: Mark) -> List<Char> {
 
 // A picture is about 60 columns wide, with cells twice as high as they're wide, like a terminal's.
 // It's stretched up to twice as far either way if that gives every character a cell.
-fn choose_scale(label: Label) -> Scale {
-  usual = max(label.bounds.right, label.bounds.bottom).ceil_div(60)
+fn choose_scale(bounds: Rect, fields: [Visible]) -> Scale {
+  usual = max(bounds.right, bounds.bottom).ceil_div(60)
   var across = usual, down = 2 * usual
-  for mark in label.marks {
-    if mark.field.kind is not :text { continue }
-    count = inked_chars(mark).size
-    if is_across(mark) {
-      across = min(across, (mark.ink.right - mark.ink.left) / count)
+  for field in fields {
+    if field.chars.is_empty() { continue }
+    if is_across(field.rotation) {
+      across = min(across, (field.ink.right - field.ink.left) / field.chars.size)
     } else {
-      down = min(down, (mark.ink.bottom - mark.ink.top) / count)
+      down = min(down, (field.ink.bottom - field.ink.top) / field.chars.size)
     }
   }
 
-  inks = label.marks.filter_map(mark => shared(mark.ink, label.bounds))
+  inks = fields.map(field => field.ink)
   Scale {
     across: Axis(max(across, usual.ceil_div(2)), inks.map(ink => (ink.left, ink.right))),
     down: Axis(max(down, usual), inks.map(ink => (ink.top, ink.bottom))),
@@ -117,11 +153,13 @@ fn Canvas.new(width: Int, height: Int) -> Canvas {
   Canvas { width, height, rows }
 }
 
-// Whatever falls off the label is clipped, as it is in print.
 fn Canvas.put(edit self, x: Int, y: Int, char: Char) {
-  if 0 <= x < @width and 0 <= y < @height { @rows[y + 1][x + 1] = char }
+  require 0 <= x < @width and 0 <= y < @height
+
+  @rows[y + 1][x + 1] = char
 }
 
+// Whatever falls off the label is clipped, as it is in print.
 fn Canvas.fill(edit self, cells: Rect, char: Char) {
   for y in max(cells.top, 0)..min(cells.bottom, @height) {
     for x in max(cells.left, 0)..min(cells.right, @width) { @put(x, y, char) }
@@ -151,17 +189,22 @@ fn Canvas.flag_edges(edit self, rect: Rect, bounds: Rect, cells: Rect) {
   }
 }
 
-fn Canvas.draw_ink(edit self, mark: Mark, cells: Rect, is_clipped: Bool) {
-  if mark.field.kind is not :text {
-    return @fill(cells, if is_across(mark) { '▌' } else { '▀' })
+fn Canvas.draw_ink(edit self, field: Visible, cells: Rect) {
+  if field.kind is not :text {
+    return @fill(cells, if is_across(field.rotation) { '▌' } else { '▀' })
   }
 
   @fill(cells, '·')
   middle_x = (cells.left + cells.right - 1).floor_div(2)
   middle_y = (cells.top + cells.bottom - 1).floor_div(2)
-  length = if is_across(mark) { cells.right - cells.left } else { cells.bottom - cells.top }
-  for (along, char) in spread(inked_chars(mark), length, is_clipped) {
-    match mark.field.rotation {
+  length = if is_across(field.rotation) {
+    cells.right - cells.left
+  } else {
+    cells.bottom - cells.top
+  }
+
+  for (along, char) in spread(field.chars, length) {
+    match field.rotation {
       :east => @put(cells.left + along, middle_y, char)
       :south => @put(middle_x, cells.top + along, char)
       :west => @put(cells.right - 1 - along, middle_y, char)
@@ -171,8 +214,7 @@ fn Canvas.draw_ink(edit self, mark: Mark, cells: Rect, is_clipped: Bool) {
 }
 
 // Gives each character a cell. Each word is kept together, in the middle of its share of the box.
-// But clipped text is spread letter by letter, or the lost letters might be drawn on the label.
-fn spread(chars: [Char], length: Int, is_clipped: Bool) -> List<(Int, Char)> {
+fn spread(chars: [Char], length: Int) -> List<(Int, Char)> {
   if chars.size > length {
     return List.filled_by(length, at => (Int(at), if at == length - 1 { '…' } else { chars[at] }))
   }
@@ -180,7 +222,7 @@ fn spread(chars: [Char], length: Int, is_clipped: Bool) -> List<(Int, Char)> {
   var placed = List<(Int, Char)>(), start = 0
   for word in chars.split_where(font.is_blank) {
     for at, char in word {
-      twice_middle = if is_clipped { 2 * (start + at) + 1 } else { 2 * start + word.size }
+      twice_middle = 2 * start + word.size
       shift = twice_middle * (length - chars.size) / (2 * chars.size)
       placed.push((start + at + shift, char))
     }

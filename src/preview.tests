@@ -14,7 +14,7 @@ test "text, bars, margins, clashes and crossed edges are drawn" {
   expect picture(commands) == """
     ┌─────────────────────────────────────────────────────────┐
     │                                               ··········!
-    │  ·············                                C··o·f··f·!
+    │  ·············                                ···Coff···!
     │  ··Tea······2·                                ··········!
     │  ·············                                          │
     │                                                         │
@@ -181,11 +181,7 @@ test "a preview has just the letters that are at least half on the label" (
   }
 
   var drawn = picture("{start} T\"{text}\"").char_list()
-  drawn.retain(char => char == '…' or text.char_list().has(char))
+  drawn.retain(char => text.char_list().has(char))
   if rotation is :west | :north { drawn.reverse() }
-  if drawn.last() == '…' {
-    expect drawn.size < printed.size and drawn[..drawn.size - 1] == printed[..drawn.size - 1]
-  } else {
-    expect drawn == printed
-  }
+  expect drawn == printed
 }
