@@ -34,6 +34,7 @@ expect_text out 'Cheddar Cheese (line 3) on shelf.lbl: REFUSED'
 if [ -w /dev/full ]; then
   expect_exit 4 sh -c '"$PROGRAM" check products.csv shelf.lbl > /dev/full'
   expect_text err 'the output is incomplete'
+  expect_exit 4 sh -c '"$PROGRAM" --help > /dev/full'
 fi
 
 expect_exit 2 "$PROGRAM" compare missing
