@@ -277,6 +277,13 @@ fn main() -> u8 {
 
   claim every run(_) returned code { result == code }
 
+  // Whatever was asked for, it exits with 0 or 1 only after the last line has been written out.
+  claim result >= 2 or Stdout.flush returned :done
+  claim before Console.print(_) { Stdout.flush never called }
+
+  // The claims above are about what main returns, so nothing may end the program another way.
+  claim Exit.quit never called
+
   command = cli.read<Command>("labels") catch e { return cli.report(e) }
   run(command) catch e { e.report() }
 }
