@@ -261,12 +261,15 @@ fn run(command: Command) -> u8 {
     :compare(templates) => run_compare(templates)
   }
 
-  // Otherwise a list of refusals that was cut short would exit with 1, just like a whole one.
+  flush_output()
+  exit_code
+}
+
+// Without this, a list of refusals that was cut short would exit with 1, just like a whole one.
+fn flush_output() {
   if Stdout.flush() is :failed(_) {
     fail Stopped { exit_code: output_lost, message: "the output is incomplete" }
   }
-
-  exit_code
 }
 
 fn main() -> u8 {
@@ -284,6 +287,11 @@ fn main() -> u8 {
   // The claims above are about what main returns, so nothing may end the program another way.
   claim Exit.quit never called
 
-  command = cli.read<Command>("labels") catch e { return cli.report(e) }
+  command = cli.read<Command>("labels", prints_help: false) catch e {
+    exit_code = cli.report(e)
+    flush_output() catch lost { return lost.report() }
+    return exit_code
+  }
+
   run(command) catch e { e.report() }
 }

@@ -137,10 +137,11 @@ test "preview refuses a product that isn't in the list" {
 }
 
 test "lost output exits with 4, whatever the verdict was" {
-  Env.arguments = match each(0..3) {
+  Env.arguments = match each(0..4) {
     0 => ["check", "list", "shelf"]
     1 => ["preview", "list", "shelf", "--only", "A1"]
-    else => ["compare", "shelf"]
+    2 => ["compare", "shelf"]
+    else => ["--help"]
   }
 
   Stdout.lost = true
