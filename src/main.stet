@@ -12,6 +12,7 @@ import ./form { Form }
 import ./old_module { OldModule }
 import ./preview
 import ./products { Product, ProductList }
+import ./reader
 import ./report
 import ./template { Mistake }
 import ./verdict { Verdict, is_clean }
@@ -73,12 +74,14 @@ fn load_products(file: cli.File) -> ProductList {
 }
 
 fn load_form(file: cli.File, columns: [Text]) -> Form {
-  // The form has exactly the boxes that the old reader makes of this file.
+  // The form has exactly the boxes that both readers make of this file.
   claim if succeeds {
     any io.read(path, _) returned source {
       path == file.path()
         and any OldModule.read(asked) returned theirs {
-          asked == source and result.is_made_from(theirs, columns)
+          asked == source
+            and reader.read(source) returned theirs
+            and result.is_made_from(theirs, columns)
         }
     }
   }
