@@ -9,9 +9,16 @@ pub type Outcome = accepted(Template) | refused(Mistake)
 pub data Comparison { by_new: Outcome, by_old: Outcome }
 
 pub fn both_readers(source: [u8]) -> Comparison {
-  // Each side is its own reader's answer.
-  claim if result.by_new is :accepted(ours) { reader.read(source) returned ours }
-  claim if result.by_old is :accepted(theirs) { OldModule.read(source) returned theirs }
+  // Each side is its own reader's answer, even if that's a mistake.
+  claim match result.by_new {
+    :accepted(ours) => reader.read(source) returned ours
+    :refused(mistake) => reader.read(source) failed mistake
+  }
+
+  claim match result.by_old {
+    :accepted(theirs) => OldModule.read(source) returned theirs
+    :refused(mistake) => OldModule.read(source) failed mistake
+  }
 
   Comparison {
     by_new: Outcome.accepted(reader.read(source)) catch mistake { :refused(mistake) },

@@ -222,6 +222,12 @@ fn run_compare(templates: [cli.File]) -> u8 {
   claim (result == 3) == any compare.both_readers(_) returned both { both.by_new != both.by_old }
   claim result != 0 or compare.both_readers.calls.size == templates.size
 
+  // It's 0 just if every template was read, and both readers made the same boxes of it.
+  claim (result == 0)
+    == (read_file never failed and every compare.both_readers(_) returned both {
+      both.by_new is :accepted(_) and both.by_old == both.by_new
+    })
+
   // A bad file doesn't keep a later one from being compared.
   claim every file in templates { read_file(file) called }
   claim after read_file(_) returned source { compare.both_readers(source) called }
