@@ -27,7 +27,9 @@ pub spec fn Form.is_made_from(self, template: Template, columns: [Text]) -> Bool
   @width == template.width
     and @height == template.height
     and @slots.map(slot => slot.box) == template.boxes
-    and every slot in @slots { spelled(slot.pieces, columns) == slot.box.content }
+    and every slot in @slots {
+      spelled(slot.pieces, columns) == slot.box.content and are_nameable(slot.pieces, columns)
+    }
 }
 
 pub fn Form.new(template: Template, columns: [Text]) -> Form {
@@ -53,8 +55,20 @@ spec fn spelled(pieces: [Piece], columns: [Text]) -> [u8] {
   })
 }
 
+// A placeholder could name each column that's used. Otherwise two lists of pieces could be spelled
+// alike, as "{{a}" is by the text "{a}" and by a column named "{a".
+spec fn are_nameable(pieces: [Piece], columns: [Text]) -> Bool {
+  every piece in pieces {
+    if piece is :column(column) {
+      columns.get(column) is some(name) and name != "" and name[0] != '{' and not name.has('}')
+    }
+  }
+}
+
 fn split_content(content: [u8], columns: [Text]) -> List<Piece> {
-  claim if succeeds { spelled(result, columns) == content }
+  claim if succeeds {
+    spelled(result, columns) == content and are_nameable(result, columns)
+  }
 
   var rest = content.utf8() else fail Trouble.not_utf8
   var pieces = List<Piece>()

@@ -31,3 +31,9 @@ test "bad content is explained" {
   expect troubles.map(trouble => BadContent { line: 4, trouble }.description())
     == ["line 4: the content isn't UTF-8", "line 4: a \{ has no } after it"]
 }
+
+test "a column's name can't change where a placeholder starts or ends" {
+  columns: List<Text> = [`{a`, `a} {a`, "a"]
+  expect not split_content(`{{a}`, columns).has(:column(0))
+  expect split_content(`{a} {a}`, columns).count(piece => piece == :column(2)) == 2
+}
