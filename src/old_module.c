@@ -7,8 +7,8 @@
 
 static const char unit_letters[] = {
     [Unit_dots] = 'd', [Unit_tenth_mm] = 'm', [Unit_hundredth_inch] = 'i'};
-static const char align_letters[] = {[Align_left] = 'l', [Align_center] = 'c', [Align_right] = 'r'};
-static const char kind_letters[] = {[Kind_text] = 'T', [Kind_code128] = 'C', [Kind_ean13] = 'E'};
+static const int align_letters[] = {[Align_left] = 'l', [Align_center] = 'c', [Align_right] = 'r'};
+static const int kind_letters[] = {[Kind_text] = 'T', [Kind_code128] = 'C', [Kind_ean13] = 'E'};
 static const int rotation_degrees[] = {
     [Rotation_east] = 0, [Rotation_south] = 90, [Rotation_west] = 180, [Rotation_north] = 270};
 
@@ -49,12 +49,21 @@ static StetOutcome old_module_save(CommandList commands, StetOutcome ok(Bytes re
   return status == LT_OK ? ok(saved) : stet_fail("out of memory");
 }
 
+// Returns the case that has this value in one of the tables above. If a value that's in none were
+// taken for the nearest, the readers could seem to agree when they don't.
+#define CASE_OF(table, value) case_of(table, sizeof table / sizeof *table, value)
+static int case_of(const int *table, int size, int value) {
+  for (int i = 0; i < size; i++)
+    if (table[i] == value) return i;
+  abort();
+}
+
 static FieldBox from_old_box(const struct lt_box *box) {
   return (FieldBox){
-      .kind_ = box->kind == 'T' ? Kind_text : box->kind == 'C' ? Kind_code128 : Kind_ean13,
+      .kind_ = CASE_OF(kind_letters, box->kind),
       .anchor = {.x = box->x, .y = box->y},
-      .rotation = (Rotation)(box->rotation / 90),
-      .align = box->align == 'l' ? Align_left : box->align == 'c' ? Align_center : Align_right,
+      .rotation = CASE_OF(rotation_degrees, box->rotation),
+      .align = CASE_OF(align_letters, box->align),
       .height = box->height,
       .bar_width = box->bar_width,
       .content = stet_bytes(box->content, box->content_size),
