@@ -185,3 +185,9 @@ test "a preview has just the letters that are at least half on the label" (
   if rotation is :west | :north { drawn.reverse() }
   expect drawn == printed
 }
+
+test "a field that's wholly off the label leaves nothing on it" {
+  field = each(`M20,-11 T"b"`, `M-7,20 T"b"`, `W1 H1 M20,-3 C"b"`)
+  drawn = picture_of_template("L203,1000,1500 Ud S4 {field}")
+  expect drawn.char_list().all(char => "┌─┐│└┘! \n".char_list().has(char))
+}
