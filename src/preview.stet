@@ -24,7 +24,10 @@ pub fn draw(label: Label) -> List<Text> {
   scale = choose_scale(label.bounds, fields)
   area = scale.cells(label.bounds)
   var canvas = Canvas(area.right, area.bottom)
-  for mark in label.marks { canvas.fill(scale.cells(mark.reserved), '░') }
+  for mark in label.marks {
+    if shared(mark.reserved, label.bounds) is some(part) { canvas.fill(scale.cells(part), '░') }
+  }
+
   for field in fields { canvas.draw_ink(field, scale.cells(field.ink)) }
 
   // Faults are found in dots, so that rounding to cells can neither hide one nor invent one.
