@@ -9,6 +9,12 @@ import ./template { Mistake }
 
 fn picture(commands: Str) -> Text { draw(label_of(commands)).join("\n") }
 
+fn label_from(source: Str) -> Label {
+  Label(Form(reader.read(source), []), Product { line: 2, cells: [] })
+}
+
+fn picture_of_template(source: Str) -> Text { draw(label_from(source)).join("\n") }
+
 test "text, bars, margins, clashes and crossed edges are drawn" {
   commands = `M14,14 T"Tea 2" M330,0 T"Coffee" M100,84 H56 C"A" M203,98 T"12" M380,84 R90 T"Up"`
   expect picture(commands) == """
@@ -46,8 +52,8 @@ test "a fault of one dot is shown, and fields that only touch show none" {
 }
 
 test "text that's too small for a cell each is cut short with an ellipsis" {
-  form = Form(reader.read(`L203,2000,500 S4 T"Lentils and other pulses"`), [])
-  expect draw(Label(form, Product { line: 2, cells: [] }))[1].starts_with("│Lentils a…")
+  label = label_from(`L203,2000,500 S4 T"Lentils and other pulses"`)
+  expect draw(label)[1].starts_with("│Lentils a…")
 }
 
 test "any label is drawn as a neat rectangle, with a ! just if it crosses an edge" (
@@ -93,12 +99,6 @@ test "bars turn with their barcode" {
   turned = picture(`M200,50 R90 C"A"`)
   expect turned.contains("▀") and not turned.contains("▌")
 }
-
-fn label_from(source: Str) -> Label {
-  Label(Form(reader.read(source), []), Product { line: 2, cells: [] })
-}
-
-fn picture_of_template(source: Str) -> Text { draw(label_from(source)).join("\n") }
 
 test "lines of small print on a large label each get a row" {
   drawn = picture_of_template(`L203,1000,500 S6 M20,20 T"Contains nuts" N T"Keep chilled"`)
