@@ -2,7 +2,7 @@
 
 pub data Symbol { bars: Size, margin_before: Size, margin_after: Size }
 
-// Neither standard asks for a margin above and below. See NOTES.md.
+// Neither standard asks for a margin above and below, but SPEC.md says "around".
 pub const margin_above_and_below = 2
 
 pub table Unencodable | message: Str {

@@ -1,4 +1,4 @@
-// The printer's font. NOTES.md asks whether these widths are the right ones.
+// The printer's font.
 
 import ./template { Length }
 
