@@ -175,3 +175,20 @@ test "check gives every reason for a refusal" {
 
     """
 }
+
+test "a template whose lines end in CR alone stops the run" {
+  Fs.files["old.lbl"] = "L203,580,400 ; hi\rM20,20 T\"\{name}\"\r".bytes
+  Fs.files["list"] = "sku,name,ean\nA1,{"W".repeat(27)},5012345678900\n".bytes
+  Env.arguments = [each("check", "preview"), "list", "old.lbl"]
+  expect main() == 2 and Stdout.out == ""
+  expect Log.lines == [
+    "labels: old.lbl: a CR isn't followed by an LF, on line 1 (a line has to end in LF or CRLF)",
+  ]
+}
+
+test "compare still reads a template whose lines end in CR alone" {
+  Fs.files["old.lbl"] = "L203,580,400 ; hi\rM20,20 T\"\{name}\"\r".bytes
+  Env.arguments = ["compare", "old.lbl"]
+  expect main() == 0
+  expect Stdout.out == "old.lbl\n  same     label of 464 x 320 dots\n  the readers agree\n"
+}
