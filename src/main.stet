@@ -14,6 +14,7 @@ import ./preview
 import ./products { Product, ProductList }
 import ./reader
 import ./report
+import ./syntax
 import ./template { Mistake }
 import ./verdict { Verdict, is_clean }
 
@@ -85,6 +86,9 @@ fn load_form(file: cli.File, columns: [Text]) -> Form {
         }
     }
   }
+
+  // Its lines end where an editor shows that they do, so no comment can hide the next one.
+  claim every read_file(_) returned source { fails or syntax.has_no_lone_cr(source) }
 
   source = read_file(file)
   template = compare.agreed_template(source) catch e {

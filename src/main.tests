@@ -192,3 +192,39 @@ test "compare still reads a template whose lines end in CR alone" {
   expect main() == 0
   expect Stdout.out == "old.lbl\n  same     label of 464 x 320 dots\n  the readers agree\n"
 }
+
+table LineEnd | text: Str {
+  lf          | "\n"
+  crlf        | "\r\n"
+  cr          | "\r"
+  cr_crlf     | "\r\r\n"
+}
+
+data TemplateLine { has_comment: Bool, end: LineEnd }
+
+// Every field is off the label, so one that's judged is named.
+test "a template's fields are all judged, or its line ends stop the run" (
+  lines: [TemplateLine; 3],
+) {
+  var source = "L203,300,100 Ud"
+  for at, line in lines {
+    source.add(
+      " M-50,{40 * at} T\"{at}\"{if line.has_comment { " ; hi" } else { "" }}{line.end.text}"
+    )
+  }
+
+  Fs.files["shelf"] = source.bytes
+  Env.arguments = [each("check", "preview"), "list", "shelf"]
+  exit_code = main()
+  if lines.find_where(line => line.end is :cr | :cr_crlf) is some(at) {
+    expect exit_code == 2 and Stdout.out == ""
+    expect Log.lines[0].starts_with(
+      "labels: shelf: a CR isn't followed by an LF, on line {at + 1} "
+    )
+  } else {
+    expect exit_code == 1
+    for at in 0..lines.size {
+      expect Stdout.out.contains("\"{at}\" (template line {at + 1})")
+    }
+  }
+}

@@ -8,6 +8,10 @@ import ./template { Reason }
 
 const digits = ascii_set("0123456789")
 
+pub spec fn has_no_lone_cr(source: [u8]) -> Bool {
+  every at, byte in source { byte != '\r' or source.get(at + 1) == '\n' }
+}
+
 // `given` is every command that it has returned.
 pub type Parser { rest: [u8], pub readonly line: Int, pub readonly given: ProofOnly<List<Command>> }
 
