@@ -88,9 +88,18 @@ fn load_form(file: cli.File, columns: [Text]) -> Form {
   }
 
   // Its lines end where an editor shows that they do, so no comment can hide the next one.
-  claim every read_file(_) returned source { fails or syntax.has_no_lone_cr(source) }
+  claim if succeeds {
+    any io.read(path, _) returned source { path == file.path() and syntax.has_no_lone_cr(source) }
+  }
 
   source = read_file(file)
+  if syntax.line_of_lone_cr(source) is some(line) {
+    fail bad_file(
+      file,
+      "a CR isn't followed by an LF, on line {line} (a line has to end in LF or CRLF)",
+    )
+  }
+
   template = compare.agreed_template(source) catch e {
     fail match e {
       Mistake(mistake) => bad_file(file, mistake.description())

@@ -186,6 +186,12 @@ test "a template whose lines end in CR alone stops the run" {
   ]
 }
 
+test "a lone CR is named wherever it is, even where it's also another mistake" {
+  Fs.files["shelf"] = each("\r{shelf}", "{shelf}\r", "{shelf} T\"a\rb\"", "R45\r{shelf}").bytes
+  Env.arguments = ["check", "list", "shelf"]
+  expect main() == 2 and Stdout.out == "" and Log.lines[0].starts_with("labels: shelf: a CR")
+}
+
 test "compare still reads a template whose lines end in CR alone" {
   Fs.files["old.lbl"] = "L203,580,400 ; hi\rM20,20 T\"\{name}\"\r".bytes
   Env.arguments = ["compare", "old.lbl"]

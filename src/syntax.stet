@@ -12,6 +12,19 @@ pub spec fn has_no_lone_cr(source: [u8]) -> Bool {
   every at, byte in source { byte != '\r' or source.get(at + 1) == '\n' }
 }
 
+// Both readers take a lone CR for a space, so a comment runs on past it and hides the next line.
+pub fn line_of_lone_cr(source: [u8]) -> Int? {
+  claim (result is none) == has_no_lone_cr(source)
+
+  var line = 1
+  for at, byte in source {
+    if byte == '\r' and source.get(at + 1) != '\n' { return line }
+    if byte == '\n' { line += 1 }
+  }
+
+  none
+}
+
 // `given` is every command that it has returned.
 pub type Parser { rest: [u8], pub readonly line: Int, pub readonly given: ProofOnly<List<Command>> }
 
