@@ -71,7 +71,9 @@ fn load_products(file: cli.File) -> ProductList {
 
   bytes = read_file(file)
   text = bytes.utf8() else fail bad_file(file, "it isn't UTF-8")
-  products.parse(text) catch e { fail bad_file(file, "{e}") }
+  list = products.parse(text) catch e { fail bad_file(file, "{e}") }
+  if list.products.is_empty() { fail bad_file(file, "it has no products") }
+  list
 }
 
 fn load_form(file: cli.File, columns: [Text]) -> Form {
@@ -110,6 +112,7 @@ fn load_form(file: cli.File, columns: [Text]) -> Form {
     }
   }
 
+  if template.boxes.is_empty() { fail bad_file(file, "it has no fields") }
   Form(template, columns) catch e { fail bad_file(file, e.description()) }
 }
 
@@ -134,6 +137,11 @@ fn run_labels(products_file: cli.File, templates: [cli.File], only: Text?, is_pr
     files == templates and forms.size == templates.size and any load_products(_) returned list {
       every at, form in forms { load_form(templates[at], list.columns) returned form }
     }
+  }
+
+  // No verdict is given unless there's a product to judge, and a field on every template.
+  claim before report_products(judged, forms, _, _) {
+    not judged.is_empty() and every form in forms { not form.slots.is_empty() }
   }
 
   var list = load_products(products_file)

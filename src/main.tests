@@ -83,7 +83,7 @@ test "check names exactly the products whose text is too long" (lengths: List<Di
 
   Fs.files["list"] = list.bytes
   Env.arguments = ["check", "list", "shelf"]
-  expect main() == if expected.is_empty() { 0 } else { 1 }
+  expect main() == if lengths.is_empty() { 2 } else if expected.is_empty() { 0 } else { 1 }
   expect Stdout.out.lines().filter(line => line.ends_with("REFUSED")).join("|")
     == expected.join("|")
 }
@@ -99,7 +99,11 @@ test "check won't use a template that the readers disagree on" {
 test "a bad file stops check before it prints anything" {
   (list, template, message) = each(
     ("sku,name\nB2,WWWWWWWWWWWWWWWW\n".bytes, "broken", "broken: line 2: a value is missing"),
-    ("sku,title\n".bytes, "shelf", `shelf: line 1: the product list has no column named "name"`),
+    (
+      "sku,title\nA1,Tea\n".bytes,
+      "shelf",
+      `shelf: line 1: the product list has no column named "name"`,
+    ),
     ("sku,name\nB2,WWWWWWWWWWWWWWWW\nC3\n".bytes, "shelf", "list: a row has a different number"),
     (concat(["sku,name\nA1,", [0xa3]])[..], "shelf", "list: it isn't UTF-8"),
   )
@@ -233,4 +237,40 @@ test "a template's fields are all judged, or its line ends stop the run" (
       expect Stdout.out.contains("\"{at}\" (template line {at + 1})")
     }
   }
+}
+
+test "a list with no products stops the run" {
+  Fs.files["list"] = each("sku,name,ean\n\n", "name\r\n\r\n\r\n", "sku", "\n", "\u{feff}", "").bytes
+  Env.arguments = match each(0..3) {
+    0 => ["check", "list", "shelf"]
+    1 => ["preview", "list", "shelf"]
+    else => ["preview", "list", "shelf", "--only", "A1"]
+  }
+
+  expect main() == 2 and Stdout.out == "" and Log.lines == ["labels: list: it has no products"]
+}
+
+test "a template with no fields stops the run, wherever it's named" {
+  Fs.files["bare"] = "L203,580,400\n{each("", `; M20,20 T"{name}"`, "M20,20 S8 N")}\n".bytes
+  (first, second) = each(("shelf", "bare"), ("bare", "shelf"))
+  Env.arguments = [each("check", "preview"), "list", first, second]
+  expect main() == 2 and Stdout.out == "" and Log.lines == ["labels: bare: it has no fields"]
+}
+
+test "compare still reads a template with no fields" {
+  Fs.files["bare"] = "L203,580,400".bytes
+  Env.arguments = ["compare", "bare"]
+  expect main() == 0
+}
+
+test "blank text is a field, and a line of two quotes is a product" {
+  Fs.files["list"] = "ean\r\n5012345678900\r\n\r\n\"\"\r\n".bytes
+  Fs.files["e.lbl"] = "L203,580,400 ; CRLF\r\nM50,50 H50 E\"\{ean}\"\r\n".bytes
+  Fs.files["blank.lbl"] = "L203,580,400 T\"{each(" ", "")}\"\r\n".bytes
+  Env.arguments = ["check", "list", "e.lbl", "blank.lbl"]
+  expect main() == 1
+  expect Stdout.out
+    == " (line 4) on e.lbl: REFUSED\n"
+      + "  EAN-13 \"\" (template line 2) has nothing to encode\n"
+      + "2 products checked, 1 won't print cleanly\n"
 }
