@@ -1,5 +1,6 @@
 // A template whose placeholders have been matched with a product list's columns.
 
+import ./commands { Dpi }
 import ./products { Product }
 import ./template { FieldBox, Length, Template }
 
@@ -7,7 +8,7 @@ pub type Piece = literal(Text) | column(Size)
 
 pub data Slot { box: FieldBox, pieces: List<Piece> }
 
-pub data Form { width: Length, height: Length, slots: List<Slot> }
+pub data Form { dpi: Dpi, width: Length, height: Length, slots: List<Slot> }
 
 pub type Trouble = not_utf8 | unclosed_brace | no_column(Text)
 
@@ -32,8 +33,8 @@ pub spec fn Form.is_made_from(self, template: Template, columns: [Text]) -> Bool
     }
 }
 
-pub fn Form.new(template: Template, columns: [Text]) -> Form {
-  claim if succeeds { result.is_made_from(template, columns) }
+pub fn Form.new(template: Template, dpi: Dpi, columns: [Text]) -> Form {
+  claim if succeeds { result.is_made_from(template, columns) and result.dpi == dpi }
 
   var slots = List<Slot>()
   for box in template.boxes {
@@ -44,7 +45,7 @@ pub fn Form.new(template: Template, columns: [Text]) -> Form {
     slots.push(Slot { box, pieces })
   }
 
-  Form { width: template.width, height: template.height, slots }
+  Form { dpi, width: template.width, height: template.height, slots }
 }
 
 // How FORMAT.md writes these pieces.

@@ -1,7 +1,8 @@
 import ./reader
 
 fn fill(content: [u8]) -> Text {
-  form = Form(reader.read(concat(["L203,99,99\nT\"", content, "\""])), ["name", "unit price", ""])
+  form =
+    Form(reader.read(concat(["L203,99,99\nT\"", content, "\""])), 203, ["name", "unit price", ""])
   form.slots[0].filled(Product { line: 2, cells: [`Tea {name}`, "1.20", "x"] })
 }
 

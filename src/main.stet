@@ -77,13 +77,14 @@ fn load_products(file: cli.File) -> ProductList {
 }
 
 fn load_form(file: cli.File, columns: [Text]) -> Form {
-  // The form has exactly the boxes that both readers make of this file.
+  // The form has exactly the boxes that both readers make of this file, and the file's dpi.
   claim if succeeds {
     any io.read(path, _) returned source {
       path == file.path()
         and any OldModule.read(asked) returned theirs {
           asked == source
             and reader.read(source) returned theirs
+            and reader.read_dpi(source) returned result.dpi
             and result.is_made_from(theirs, columns)
         }
     }
@@ -113,7 +114,8 @@ fn load_form(file: cli.File, columns: [Text]) -> Form {
   }
 
   if template.boxes.is_empty() { fail bad_file(file, "it has no fields") }
-  Form(template, columns) catch e { fail bad_file(file, e.description()) }
+  dpi = reader.read_dpi(source) catch e { fail bad_file(file, e.description()) }
+  Form(template, dpi, columns) catch e { fail bad_file(file, e.description()) }
 }
 
 // Every file is read before anything is printed, so a bad one can't leave half a report.

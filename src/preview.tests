@@ -1,17 +1,10 @@
 import ./commands { Align, Command, Field, Rotation, Stock }
 import ./faults
-import ./form { Form }
-import ./helpers { label_of }
+import ./helpers { label_from, label_of }
 import ./old_module { OldModule }
-import ./products { Product }
-import ./reader
 import ./template { Mistake }
 
 fn picture(commands: Str) -> Text { draw(label_of(commands)).join("\n") }
-
-fn label_from(source: Str) -> Label {
-  Label(Form(reader.read(source), []), Product { line: 2, cells: [] })
-}
 
 fn picture_of_template(source: Str) -> Text { draw(label_from(source)).join("\n") }
 
@@ -68,8 +61,7 @@ test "any label is drawn as a neat rectangle, with a ! just if it crosses an edg
     commands.push(:place(Field { kind: :code128, content: "A".bytes }))
   }
 
-  template = reader.read(OldModule.save(commands)) catch Mistake(_) { return }
-  label = Label(Form(template, []), Product { line: 2, cells: [] })
+  label = label_from(OldModule.save(commands)) catch Mistake(_) { return }
   lines = draw(label)
 
   // Only a field that's thinner than an unstretched cell can add a row or a column.

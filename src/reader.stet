@@ -1,6 +1,6 @@
 // The new reader. It obeys a template's commands in order, and leaves a box for each field.
 
-import ./commands { Align, BarWidth, Command, Dpi, Field, Number, Points, Rotation, Unit }
+import ./commands { Align, BarWidth, Command, Dpi, Field, Number, Points, Rotation, Stock, Unit }
 import ./meaning { Spot, in_dots, spot }
 import ./syntax { Parser }
 import ./template { Coordinate, FieldBox, Length, Mistake, Point, Reason, Template }
@@ -25,6 +25,22 @@ pub fn read(source: [u8]) -> Template {
   read_commands(edit parser) catch reason { fail Mistake { line: parser.line, reason } }
 }
 
+// The old reader doesn't give the dpi, so it's no part of the Template that the two compare.
+pub fn read_dpi(source: [u8]) -> Dpi {
+  claim if succeeds {
+    any read_stock(_) returned stock { result == stock.dpi }
+  }
+
+  var parser = Parser.new(source)
+  stock = read_stock(edit parser) catch reason { fail Mistake { line: parser.line, reason } }
+  stock.dpi
+}
+
+fn read_stock(edit parser: Parser) -> Stock {
+  some(:label(stock)) = parser.next_command() else fail Reason.no_label
+  stock
+}
+
 fn read_commands(edit parser: Parser) -> Template {
   proved require parser.given.is_empty()
 
@@ -37,7 +53,7 @@ fn read_commands(edit parser: Parser) -> Template {
       and meaning.are_boxes_of(result.boxes, parser.given, stock.dpi)
   }
 
-  some(:label(stock)) = parser.next_command() else fail Reason.no_label
+  stock = read_stock(edit parser)
   var pen = Pen.new(stock.dpi), boxes = List<FieldBox>()
   while parser.next_command() is some(command) {
     invariant pen.is_left_by(parser.given) and meaning.are_boxes_of(boxes, parser.given, pen.dpi)

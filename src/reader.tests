@@ -64,3 +64,10 @@ test "a setting lasts through other commands and fields" {
   expect boxes.map(box => (box.rotation.degrees, box.align, Int(box.height), Int(box.bar_width)))
     == [(90, :right, 56, 4), (90, :right, 7, 4), (90, :right, 56, 4)]
 }
+
+test "the dpi is the one that the old module saved, and not one in a comment" (stock: Stock) {
+  source = concat([each("", " ; was L300,580,400\r\n"), OldModule.save([:label(stock)])])
+  expect read_dpi(source) == stock.dpi
+}
+
+expect read_dpi("\nM1,1") fails Mistake { line: 2, reason: :no_label }
