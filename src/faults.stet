@@ -2,6 +2,7 @@
 
 import ./geometry { Rect }
 import ./label { Label, Mark }
+import ./scanning { is_high_enough, is_wide_enough }
 
 // `field` is a position in the label's `unprintable`, and the others are positions in its `marks`.
 pub type Fault =
@@ -10,6 +11,8 @@ pub type Fault =
   | margin_crosses_edge(barcode: Size)
   | collides(first: Size, second: Size)
   | enters_margin(mark: Size, barcode: Size)
+  | too_narrow(barcode: Size)
+  | too_short(barcode: Size)
 
 // The rules, dot by dot.
 spec fn stays_on(bounds: Rect, mark: Mark) -> Bool {
@@ -31,8 +34,15 @@ spec fn is_well_placed(label: Label, at: Int) -> Bool {
     and every earlier in 0..at { are_apart(label.marks[at], label.marks[earlier]) }
 }
 
+spec fn is_big_enough(mark: Mark, dpi: Int) -> Bool {
+  is_wide_enough(mark.field.kind, mark.field.bar_width, dpi)
+    and is_high_enough(mark.field.kind, mark.field.height, dpi)
+}
+
 pub spec fn prints_cleanly(label: Label) -> Bool {
-  label.unprintable.is_empty() and every at in 0..label.marks.size { is_well_placed(label, at) }
+  label.unprintable.is_empty()
+    and every at in 0..label.marks.size { is_well_placed(label, at) }
+    and every mark in label.marks { is_big_enough(mark, label.dpi) }
 }
 
 // The fault is about the right fields, and they do have it.
@@ -50,6 +60,10 @@ spec fn is_real(fault: Fault, label: Label) -> Bool {
       and max(at, barcode) < marks.size
       and marks[at].ink.overlaps(marks[barcode].reserved)
       and not marks[at].ink.overlaps(marks[barcode].ink)
+    :too_narrow(at) => at < marks.size
+      and not is_wide_enough(marks[at].field.kind, marks[at].field.bar_width, label.dpi)
+    :too_short(at) => at < marks.size
+      and not is_high_enough(marks[at].field.kind, marks[at].field.height, label.dpi)
   }
 }
 
@@ -67,19 +81,24 @@ pub fn find(label: Label) -> List<Fault> {
 
   for at in 0..label.marks.size {
     invariant every fault: Fault {
-      if is_real(fault, label) and last_mark(fault) < at { found.has(fault) }
+      if is_real(fault, label) and not is_of_size(fault) and last_mark(fault) < at {
+        found.has(fault)
+      }
     }
 
     found.append(faults_of_mark(label, at))
   }
 
+  found.append(faults_of_size(label))
   found
 }
+
+spec fn is_of_size(fault: Fault) -> Bool { fault is :too_narrow(_) | :too_short(_) }
 
 spec fn last_mark(fault: Fault) -> Int {
   match fault {
     :unprintable(_) => -1
-    :crosses_edge(at) | :margin_crosses_edge(at) => at
+    :crosses_edge(at) | :margin_crosses_edge(at) | :too_narrow(at) | :too_short(at) => at
     :collides(first, second) | :enters_margin(first, second) => max(first, second)
   }
 }
@@ -97,7 +116,9 @@ fn faults_of_mark(label: Label, at: Size) -> List<Fault> {
   claim result.is_empty() == is_well_placed(label, at)
   claim every fault in result { is_real(fault, label) }
   claim every fault: Fault {
-    if is_real(fault, label) and last_mark(fault) == at { result.has(fault) }
+    if is_real(fault, label) and not is_of_size(fault) and last_mark(fault) == at {
+      result.has(fault)
+    }
   }
 
   mark = label.marks[at]
@@ -110,7 +131,10 @@ fn faults_of_mark(label: Label, at: Size) -> List<Fault> {
 
   for other_at in 0..at {
     invariant every fault: Fault {
-      if is_real(fault, label) and last_mark(fault) == at and other_mark(fault) < other_at {
+      if is_real(fault, label)
+          and not is_of_size(fault)
+          and last_mark(fault) == at
+          and other_mark(fault) < other_at {
         found.has(fault)
       }
     }
@@ -122,6 +146,27 @@ fn faults_of_mark(label: Label, at: Size) -> List<Fault> {
       if mark.ink.overlaps(other.reserved) { found.push(:enters_margin(at, other_at)) }
       if other.ink.overlaps(mark.reserved) { found.push(:enters_margin(other_at, at)) }
     }
+  }
+
+  found
+}
+
+fn faults_of_size(label: Label) -> List<Fault> {
+  claim result.is_empty() == every mark in label.marks { is_big_enough(mark, label.dpi) }
+  claim every fault in result { is_real(fault, label) }
+  claim every fault: Fault {
+    if is_real(fault, label) and is_of_size(fault) { result.has(fault) }
+  }
+
+  var found = List<Fault>()
+  for at, mark in label.marks {
+    field = mark.field
+    if field.kind is :text { continue }
+    if field.bar_width < scanning.least_bar_width(field.kind, label.dpi) {
+      found.push(:too_narrow(at))
+    }
+
+    if field.height < scanning.least_height(label.dpi) { found.push(:too_short(at)) }
   }
 
   found

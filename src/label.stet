@@ -1,18 +1,20 @@
 // One product's label: which dots each of its fields takes up.
 
 import ./barcode { Symbol, Unencodable }
-import ./commands { Kind, Rotation }
+import ./commands { BarWidth, Dpi, Kind, Rotation }
 import ./dots
 import ./font { MissingGlyph }
 import ./form { Form, text_of }
 import ./geometry { Rect }
 import ./products { Product }
-import ./template { FieldBox }
+import ./template { FieldBox, Length }
 
 // `line` is the template's, and `slot` is the position in the form that the field came from.
 pub data FilledField {
   kind: Kind,
   rotation: Rotation,
+  height: Length,
+  bar_width: BarWidth,
   line: Int,
   text: Text,
   slot: ProofOnly<Size>,
@@ -28,13 +30,15 @@ pub type Flaw = missing_glyph(Char) | unencodable(Unencodable)
 pub data Unprintable { field: FilledField, flaw: Flaw }
 
 // Blank text is in neither list.
-pub data Label { bounds: Rect, marks: List<Mark>, unprintable: List<Unprintable> }
+pub data Label { dpi: Dpi, bounds: Rect, marks: List<Mark>, unprintable: List<Unprintable> }
 
 spec fn FilledField.is_from(self, form: Form, product: Product) -> Bool {
   slot = form.slots.get(@slot) else return false
   @text == text_of(slot.pieces, product)
     and @kind == slot.box.kind
     and @rotation == slot.box.rotation
+    and @height == slot.box.height
+    and @bar_width == slot.box.bar_width
     and @line == slot.box.line
 }
 
@@ -73,6 +77,7 @@ pub spec fn is_kept(
 }
 
 pub fn Label.new(form: Form, product: Product) -> Label {
+  claim result.dpi == form.dpi
   claim result.bounds == Rect { left: 0, top: 0, right: form.width, bottom: form.height }
   claim are_placed(result.marks, form, product)
   claim are_undrawable(result.unprintable, form, product)
@@ -89,6 +94,8 @@ pub fn Label.new(form: Form, product: Product) -> Label {
     field = FilledField {
       kind: box.kind,
       rotation: box.rotation,
+      height: box.height,
+      bar_width: box.bar_width,
       line: box.line,
       text,
       slot: proof_only(at),
@@ -108,6 +115,7 @@ pub fn Label.new(form: Form, product: Product) -> Label {
   }
 
   Label {
+    dpi: form.dpi,
     bounds: Rect { left: 0, top: 0, right: form.width, bottom: form.height },
     marks,
     unprintable,

@@ -274,3 +274,70 @@ test "blank text is a field, and a line of two quotes is a product" {
       + "  EAN-13 \"\" (template line 2) has nothing to encode\n"
       + "2 products checked, 1 won't print cleanly\n"
 }
+
+test "a barcode passes at the least size, and is refused just below it" {
+  templates = [
+    ("e204.lbl", "L204,580,400", `E"{ean}"`),
+    ("e205.lbl", "L205,580,400", `E"{ean}"`),
+    ("c317.lbl", "L317,580,400", `C"{sku}"`),
+    ("c318.lbl", "L318,580,400", `C"{sku}"`),
+    ("h59.lbl", "L300,580,400", `W3 H50 E"{ean}"`),
+    ("h58.lbl", "L300,580,400", `W3 Ud H58 E"{ean}"`),
+  ]
+
+  Fs.files["list"] = "sku,ean\nA1,5012345678900\n".bytes
+  Env.arguments = ["check", "list"]
+  for (name, label, field) in templates {
+    Fs.files[name] = "{label}\nM50,50 {field}\n".bytes
+    Env.arguments.push(name)
+  }
+
+  expect main() == 1
+  expect Stdout.out == """
+    A1 (line 2) on e205.lbl: REFUSED
+      EAN-13 "5012345678900" (template line 2) is too narrow to scan: it needs W3 or more
+    A1 (line 2) on c318.lbl: REFUSED
+      Code 128 "A1" (template line 2) is too narrow to scan: it needs W3 or more
+    A1 (line 2) on h58.lbl: REFUSED
+      EAN-13 "5012345678900" (template line 2) is too short to scan: it needs 59 dots or more
+    1 product checked, 1 won't print cleanly
+
+    """
+}
+
+test "barcodes that are too small are named after a label's other faults" {
+  Fs.files["list"] = "sku,ean\nA1,5012345678900\nA2,5012345678901\n".bytes
+  Fs.files["t.lbl"] = """
+    L600,580,400 Ud
+    M100,100 W1 H1 E"\{ean}"
+    M100,900 W3 H100 C"\{sku}"
+    M100,50 T"Tea"
+
+    """.bytes
+  Env.arguments = ["check", "list", "t.lbl"]
+  expect main() == 1
+  expect Stdout.out == """
+    A1 (line 2) on t.lbl: REFUSED
+      Code 128 "A1" (template line 3) crosses the bottom edge by 55 dots
+      EAN-13 "5012345678900" (template line 2) collides with text "Tea" (template line 4)
+      EAN-13 "5012345678900" (template line 2) is too narrow to scan: it needs W6 or more
+      EAN-13 "5012345678900" (template line 2) is too short to scan: it needs 118 dots or more
+      Code 128 "A1" (template line 3) is too narrow to scan: it needs W4 or more
+      Code 128 "A1" (template line 3) is too short to scan: it needs 118 dots or more
+    A2 (line 3) on t.lbl: REFUSED
+      EAN-13 "5012345678901" (template line 2) has the wrong check digit
+      Code 128 "A2" (template line 3) crosses the bottom edge by 55 dots
+      Code 128 "A2" (template line 3) is too narrow to scan: it needs W4 or more
+      Code 128 "A2" (template line 3) is too short to scan: it needs 118 dots or more
+    2 products checked, 2 won't print cleanly
+
+    """
+}
+
+test "preview refuses a barcode that's too small, and still draws it" {
+  Fs.files["shelf"] = `L300,580,400 M50,50 Ud H1 E"5012345678900"`.bytes
+  Env.arguments = ["preview", "list", "shelf", "--only", "A1"]
+  expect main() == 1 and Stdout.out.contains("▌▌")
+  expect Stdout.out.contains("it needs W3 or more")
+    and Stdout.out.contains("it needs 59 dots or more")
+}

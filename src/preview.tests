@@ -110,6 +110,7 @@ data Sample { x: Inset, y: Inset, points: SmallPoints, rotation: Rotation, align
 fn move_to(x: Int, y: Int) -> Text { "R0 M{x % 3},{y % 3}" + " J{x / 3},{y / 3}".repeat(3) }
 
 // The fields crowd into one corner. The first is a barcode, and each other is a letter of its own.
+// A barcode that's too small to scan is drawn as well, and is the likeliest to be lost.
 test "every field of a clean label is in its preview" (
   stock: Stock,
   corner: (Bool, Bool),
@@ -123,7 +124,8 @@ test "every field of a clean label is in its preview" (
     field = if at == 0 { "H{sample.points} C" } else { "S{sample.points} T" }
     longer = "{source} {move_to(x, y)} R{sample.rotation.degrees} A{sample.align.name[..1]} "
       + "{field}\"{Char(u8('a' + at))}\""
-    if faults.find(label_from(longer)).is_empty() { source = longer }
+    found = faults.find(label_from(longer))
+    if found.all(fault => fault is :too_narrow(_) | :too_short(_)) { source = longer }
   }
 
   label = label_from(source)

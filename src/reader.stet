@@ -168,7 +168,7 @@ fn Pen.box(self, field: Field, line: Int) -> FieldBox {
 fn Pen.dots(self, length: Number) -> Int { to_dots(length, @unit, @dpi) }
 
 // The old reader rounds each length by itself, and not their total, so this has to as well.
-fn to_dots(length: Number, unit: Unit, dpi: Dpi) -> Int {
+pub fn to_dots(length: Number, unit: Unit, dpi: Dpi) -> Int {
   claim result == in_dots(length, unit, dpi)
 
   per_inch: Int = match unit {

@@ -3,6 +3,7 @@
 import ./faults { Fault }
 import ./geometry { Rect }
 import ./label { FilledField, Label, Unprintable }
+import ./scanning
 
 pub fn describe(fault: Fault, label: Label) -> Text {
   marks = label.marks
@@ -15,6 +16,10 @@ pub fn describe(fault: Fault, label: Label) -> Text {
       "{title(marks[first].field)} collides with {title(marks[second].field)}"
     :enters_margin(at, barcode) =>
       "{title(marks[at].field)} enters the blank margin of " + title(marks[barcode].field)
+    :too_narrow(at) => "{title(marks[at].field)} is too narrow to scan: "
+      + "it needs W{scanning.least_bar_width(marks[at].field.kind, label.dpi)} or more"
+    :too_short(at) => "{title(marks[at].field)} is too short to scan: "
+      + "it needs {scanning.least_height(label.dpi)} dots or more"
   }
 }
 

@@ -5,6 +5,7 @@ import ./faults { Fault }
 import ./form { Form, Slot, text_of }
 import ./label { Label }
 import ./products { Product }
+import ./scanning
 
 pub data Verdict { label: Label, faults: List<Fault> }
 
@@ -21,9 +22,10 @@ pub fn Verdict.new(form: Form, product: Product) -> Verdict {
 }
 
 // Every field can be drawn, and each dot of it or of its margin is on the label and has no other
-// field's ink.
+// field's ink. No barcode is too small to scan.
 pub spec fn is_clean(form: Form, product: Product) -> Bool {
   every at in 0..form.slots.size { can_draw(form.slots[at], product) }
+    and every at in 0..form.slots.size { is_big_enough(form, form.slots[at]) }
     and every at in 0..form.slots.size { is_on_label(form, form.slots[at], product) }
     and every at in 0..form.slots.size {
       every other in 0..form.slots.size {
@@ -34,6 +36,11 @@ pub spec fn is_clean(form: Form, product: Product) -> Bool {
 
 spec fn can_draw(slot: Slot, product: Product) -> Bool {
   dots.can_draw(slot.box, text_of(slot.pieces, product))
+}
+
+spec fn is_big_enough(form: Form, slot: Slot) -> Bool {
+  scanning.is_wide_enough(slot.box.kind, slot.box.bar_width, form.dpi)
+    and scanning.is_high_enough(slot.box.kind, slot.box.height, form.dpi)
 }
 
 spec fn is_on_label(form: Form, slot: Slot, product: Product) -> Bool {
