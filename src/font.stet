@@ -7,15 +7,16 @@ type Width = Int where it > 0  // in thousandths of the type size
 // Every character that the font has, by its width.
 const width_groups: List<(Width, Text)> = [
   (191, "'"),
-  (222, "ijl‘’"),
+  (222, "ijl‘’‚"),
   (278, " \u{a0}!,./:;I[\\]ft|·ÌÍÎÏìíîï"),
-  (334, "()-`r\{}“”¡²³"),
+  (334, "()-`r\{}“”„¡²³"),
+  (350, "•"),
   (400, "\"*°ªº"),
-  (500, "Jcksvxyz^çýÿš"),
+  (500, "Jcksvxyz^çýÿšž"),
   (556, "0123456789#$?L_abdeghnopqu£€¥¢§«»µ–àáâãäåðèéêëñòóôõöùúûüþ"),
   (584, "+<=>~×÷±"),
-  (611, "FTZßø¿"),
-  (667, "&ABEKPSVXYÀÁÂÃÄÅÈÉÊËÝÞŠ"),
+  (611, "FTZßø¿Ž"),
+  (667, "&ABEKPSVXYÀÁÂÃÄÅÈÉÊËÝÞŠŸ"),
   (722, "CDHNRUwÇÐÑÙÚÛÜ"),
   (778, "GOQÒÓÔÕÖØ©®"),
   (834, "Mm¼½¾"),

@@ -37,15 +37,17 @@ test "printable ASCII keeps its widths" {
 }
 
 test "an accent doesn't change a letter's width" {
-  expect widths_of("ÀÁÂÃÄÅÇÐÈÉÊËÌÍÎÏÑÒÓÔÕÖØŠÙÚÛÜÝ") == widths_of("AAAAAACDEEEEIIIINOOOOOOSUUUUY")
-  expect widths_of("àáâãäåçèéêëñòóôõöšùúûüýÿ") == widths_of("aaaaaaceeeenooooosuuuuyy")
+  expect widths_of("ÀÁÂÃÄÅÇÐÈÉÊËÌÍÎÏÑÒÓÔÕÖØŠÙÚÛÜÝŸŽ")
+    == widths_of("AAAAAACDEEEEIIIINOOOOOOSUUUUYYZ")
+  expect widths_of("àáâãäåçèéêëñòóôõöšùúûüýÿž") == widths_of("aaaaaaceeeenooooosuuuuyyz")
 }
 
 test "the other characters keep their widths" {
   (chars, width) = each(
-    ("‘’", 222),
+    ("‘’‚", 222),
     ("\u{a0}·ìíîï", 278),
-    ("“”¡²³", 334),
+    ("“”„¡²³", 334),
+    ("•", 350),
     ("°ªº", 400),
     ("£€¥¢§«»µ–ðþ", 556),
     ("×÷±", 584),

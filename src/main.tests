@@ -341,3 +341,30 @@ test "preview refuses a barcode that's too small, and still draws it" {
   expect Stdout.out.contains("it needs W3 or more")
     and Stdout.out.contains("it needs 59 dots or more")
 }
+
+// On edge.lbl, the type is 1,000 dots high and there's room for 100.
+test "Žatec Lager prints, and each of Ž ž Ÿ „ ‚ • has its width" {
+  Fs.files["list"] = "name\nŽatec Lager\nŽ\nž\nŸ\n„\n\u{201a}\n•\n".bytes
+  Fs.files["fit.lbl"] = "L203,580,400\nM20,20 T\"\{name}\"\n".bytes
+  Fs.files["edge.lbl"] = "L500,254,508\nUd M400,0 S144 T\"\{name}\"\n".bytes
+  Env.arguments = ["check", "list", "fit.lbl", "edge.lbl"]
+  expect main() == 1
+  expect Stdout.out == """
+    Žatec Lager (line 2) on edge.lbl: REFUSED
+      text "Žatec Lager" (template line 2) crosses the right edge by 5,237 dots
+    Ž (line 3) on edge.lbl: REFUSED
+      text "Ž" (template line 2) crosses the right edge by 511 dots
+    ž (line 4) on edge.lbl: REFUSED
+      text "ž" (template line 2) crosses the right edge by 400 dots
+    Ÿ (line 5) on edge.lbl: REFUSED
+      text "Ÿ" (template line 2) crosses the right edge by 567 dots
+    „ (line 6) on edge.lbl: REFUSED
+      text "„" (template line 2) crosses the right edge by 234 dots
+    ‚ (line 7) on edge.lbl: REFUSED
+      text "‚" (template line 2) crosses the right edge by 122 dots
+    • (line 8) on edge.lbl: REFUSED
+      text "•" (template line 2) crosses the right edge by 250 dots
+    7 products checked, 7 won't print cleanly
+
+    """
+}
