@@ -9,7 +9,10 @@
 6. A label that would print cleanly is never refused. One with a barcode that's too small isn't clean.
 7. Every product that won't print cleanly is named. None is skipped.
 8. A barcode below the least size never passes, and one at or above it is never refused for its size.
-9. A run of `check` or `preview` never passes unless it judged at least one product, on at least one field of every template.
+9. A run of `check`, `preview` or `plan` never passes unless it judged at least one product, on at least one field of every template.
+10. `plan` puts every product in exactly one list, and each numbered list passes `check` on its template.
+11. Shortening never changes a barcode, or a product that fits some template as given.
+12. `plan` never changes a file that was already there.
 
 ## Other rules
 - A barcode's margin is 10 narrow bars at each end for Code 128. For EAN-13 it's 11 before and 7 after.
@@ -24,7 +27,14 @@
 - A field that can't be drawn is left out of the preview, and isn't checked for clashes or for its size.
 - A barcode that's too small is still drawn, and checked for edges and clashes. Its lines follow all of the label's other faults, in the template's order, with narrow before short. Each gives the least that would pass at the template's dpi.
 - A centered field of odd length has its extra dot after the cursor.
-- A list with no products, or a template with no fields, stops `check` and `preview` before they print anything. A field whose text is blank counts as a field.
+- A list with no products, or a template with no fields, stops `check`, `preview` and `plan` before they print anything. A field whose text is blank counts as a field.
 - Column names match exactly, and cells aren't trimmed. A placeholder with no column, two columns with the same name, a stray quote, or a row with too few or too many cells, stops the run before it prints anything.
 - A preview is about 60 columns wide, and is stretched up to twice as far either way to fit small or turned text. Text that still doesn't fit ends in `…`. A field that's too thin for a row or a column gets an extra one, so small print isn't to scale.
 - A preview of clipped text shows the characters whose middles are on the label.
+- `plan` gives each product to the first template on which it's clean as given. Only one that fits none is shortened, a row of WORDS at a time, until a template takes it. Changed cells are then put back, left to right, wherever it stays clean on that template. If nothing fits, it's refused as given.
+- A row of WORDS replaces `long` where it has a space or the cell's end on both sides, as the cell was before that row. Two matches may share the space between them.
+- A row of WORDS stops `plan` if its column is missing or is in a barcode, or if `short` is empty or has more characters than `long`. Characters are Unicode code points. An empty column name picks no column, as in a template.
+- `plan` looks at the list, the templates, WORDS and FOLDER in that order, and names the first that's wrong.
+- FOLDER mustn't exist, even as an empty folder, a file or a link. The folder above it has to, or `plan` exits with 4.
+- FOLDER appears with all of its lists or not at all, before the report is printed. If it can't be written, there's no report.
+- A list's rows end in LF. Its cells are quoted only where CSV needs it, and one that a spreadsheet would take for a formula is left as it is.
