@@ -1,6 +1,7 @@
 // labels check PRODUCTS TEMPLATE...
 // labels preview PRODUCTS TEMPLATE... [--only PRODUCT]
 // labels compare TEMPLATE...
+// labels plan PRODUCTS TEMPLATE...
 //
 // Reads the files that the command line names, prints the answers and chooses the exit code.
 import cli
@@ -10,6 +11,7 @@ import system { Stdout }
 import ./compare { Disagreement }
 import ./form { Form }
 import ./old_module { OldModule }
+import ./plan { Placement }
 import ./preview
 import ./products { Product, ProductList }
 import ./reader
@@ -23,6 +25,7 @@ type Command =
   | check(products: cli.File, templates: Templates)  // name the products that won't print cleanly
   | preview(products: cli.File, templates: Templates, Selection)  // draw each label as text
   | compare(templates: Templates)  // compare every box with the old reader's
+  | plan(products: cli.File, templates: Templates)  // give each product the first template it fits
 
 type Templates = List<cli.File> where it.size > 0
 
@@ -240,6 +243,32 @@ fn print_label(title: Str, verdict: Verdict, is_preview: Bool) {
   }
 }
 
+fn run_plan(products_file: cli.File, templates: [cli.File]) -> u8 {
+  list = load_products(products_file)
+  forms = templates.map(file => load_form(file, list.columns))
+  placements = plan.place_all(list.products, forms)
+  report_plan(placements, forms, templates)
+}
+
+fn report_plan(placements: [Placement], forms: [Form], templates: [cli.File]) -> u8 {
+  require forms.size == templates.size
+
+  for placement in placements {
+    if placement.outcome is :refused {
+      _ = report_product(placement.given, forms, templates, is_preview: false)
+    }
+  }
+
+  for at, template in templates {
+    count = placements.count(placement => placement.template() == at)
+    print("list {at + 1} ({template}): {count.with_noun("product", "products")}")
+  }
+
+  refused_count = placements.count(placement => placement.outcome is :refused)
+  print(report.plan_summary(0, refused_count, placements.size))
+  if refused_count == 0 { all_clean } else { label_refused }
+}
+
 fn run_compare(templates: [cli.File]) -> u8 {
   // A disagreement is never hidden by another outcome, and 0 means that no file was passed over.
   claim (result == 3) == any compare.both_readers(_) returned both { both.by_new != both.by_old }
@@ -279,6 +308,7 @@ fn run(command: Command) -> u8 {
       :preview(list, templates, selection) =>
         run_labels(list, templates, selection.only, true) returned result
       :compare(templates) => run_compare(templates) returned result
+      :plan(list, templates) => run_plan(list, templates) returned result
     }
   }
 
@@ -291,6 +321,7 @@ fn run(command: Command) -> u8 {
     :preview(products, templates, selection) =>
       run_labels(products, templates, selection.only, is_preview: true)
     :compare(templates) => run_compare(templates)
+    :plan(products, templates) => run_plan(products, templates)
   }
 
   flush_output()

@@ -88,15 +88,15 @@ test "check names exactly the products whose text is too long" (lengths: List<Di
     == expected.join("|")
 }
 
-test "check won't use a template that the readers disagree on" {
+test "check and plan won't use a template that the readers disagree on" {
   turn_old_box()
-  Env.arguments = ["check", "list", "shelf"]
+  Env.arguments = [each("check", "plan"), "list", "shelf"]
   expect main() == 3
     and Stdout.out == ""
     and Log.lines[0].contains("shelf: the new and old readers")
 }
 
-test "a bad file stops check before it prints anything" {
+test "a bad file stops check and plan before they print anything" {
   (list, template, message) = each(
     ("sku,name\nB2,WWWWWWWWWWWWWWWW\n".bytes, "broken", "broken: line 2: a value is missing"),
     (
@@ -109,7 +109,7 @@ test "a bad file stops check before it prints anything" {
   )
 
   Fs.files["list"] = list
-  Env.arguments = ["check", "list", "shelf", template]
+  Env.arguments = [each("check", "plan"), "list", "shelf", template]
   expect main() == 2 and Stdout.out == ""
   expect Log.lines[0].starts_with("labels: {message}")
 }
@@ -141,10 +141,11 @@ test "preview refuses a product that isn't in the list" {
 }
 
 test "lost output exits with 4, whatever the verdict was" {
-  Env.arguments = match each(0..4) {
+  Env.arguments = match each(0..5) {
     0 => ["check", "list", "shelf"]
     1 => ["preview", "list", "shelf", "--only", "A1"]
     2 => ["compare", "shelf"]
+    3 => ["plan", "list", "shelf"]
     else => ["--help"]
   }
 
@@ -153,7 +154,7 @@ test "lost output exits with 4, whatever the verdict was" {
 }
 
 test "a wrong command line exits with 2, and not as if labels had passed" {
-  Env.arguments = [each("check", "preview", "print"), "list"]
+  Env.arguments = [each("check", "preview", "plan", "print"), "list"]
   expect main() == 2 and Stdout.out == ""
 }
 
@@ -183,7 +184,7 @@ test "check gives every reason for a refusal" {
 test "a template whose lines end in CR alone stops the run" {
   Fs.files["old.lbl"] = "L203,580,400 ; hi\rM20,20 T\"\{name}\"\r".bytes
   Fs.files["list"] = "sku,name,ean\nA1,{"W".repeat(27)},5012345678900\n".bytes
-  Env.arguments = [each("check", "preview"), "list", "old.lbl"]
+  Env.arguments = [each("check", "preview", "plan"), "list", "old.lbl"]
   expect main() == 2 and Stdout.out == ""
   expect Log.lines == [
     "labels: old.lbl: a CR isn't followed by an LF, on line 1 (a line has to end in LF or CRLF)",
@@ -241,9 +242,10 @@ test "a template's fields are all judged, or its line ends stop the run" (
 
 test "a list with no products stops the run" {
   Fs.files["list"] = each("sku,name,ean\n\n", "name\r\n\r\n\r\n", "sku", "\n", "\u{feff}", "").bytes
-  Env.arguments = match each(0..3) {
+  Env.arguments = match each(0..4) {
     0 => ["check", "list", "shelf"]
     1 => ["preview", "list", "shelf"]
+    2 => ["plan", "list", "shelf"]
     else => ["preview", "list", "shelf", "--only", "A1"]
   }
 
@@ -253,7 +255,7 @@ test "a list with no products stops the run" {
 test "a template with no fields stops the run, wherever it's named" {
   Fs.files["bare"] = "L203,580,400\n{each("", `; M20,20 T"{name}"`, "M20,20 S8 N")}\n".bytes
   (first, second) = each(("shelf", "bare"), ("bare", "shelf"))
-  Env.arguments = [each("check", "preview"), "list", first, second]
+  Env.arguments = [each("check", "preview", "plan"), "list", first, second]
   expect main() == 2 and Stdout.out == "" and Log.lines == ["labels: bare: it has no fields"]
 }
 
@@ -365,6 +367,56 @@ test "Žatec Lager prints, and each of Ž ž Ÿ „ ‚ • has its width" {
     • (line 8) on edge.lbl: REFUSED
       text "•" (template line 2) crosses the right edge by 250 dots
     7 products checked, 7 won't print cleanly
+
+    """
+}
+
+// Adds shelf.lbl, small.lbl with the name in smaller type, and these products as p.csv.
+fn stock_groceries(rows: [Text]) {
+  for (file, points) in [("shelf.lbl", 11), ("small.lbl", 9)] {
+    Fs.files[file] = """
+      L203,580,400
+      M25,15 S{points} T"\{name}"
+      M25,120 S8 T"\{size}"
+      M555,100 Ar S22 T"£\{price}"
+      M40,215 Al H110 E"\{ean}"
+
+      """.bytes
+  }
+
+  Fs.files["p.csv"] = "sku,name,size,price,ean\n{rows.join("\n")}\n".bytes
+}
+
+test "plan gives each product to the first template that it fits, and names the rest" {
+  stock_groceries([
+    "A1,Earl Grey Tea,80 bags,2.49,5012345678900",
+    "A2,Extra Mature West Country Cheddar,350 g,4.75,5012345678900",
+    "A3,Oat Biscuits,250 g,0.95,5012345678901",
+    "A4,Basmati Rice,1 kg,1.85,5012345678900",
+  ])
+  files_before = Fs.files
+  Env.arguments = ["plan", "p.csv", "shelf.lbl", "small.lbl"]
+  expect main() == 1 and Fs.files == files_before
+  expect Stdout.out == """
+    A3 (line 4) on shelf.lbl: REFUSED
+      EAN-13 "5012345678901" (template line 5) has the wrong check digit
+    A3 (line 4) on small.lbl: REFUSED
+      EAN-13 "5012345678901" (template line 5) has the wrong check digit
+    list 1 (shelf.lbl): 2 products
+    list 2 (small.lbl): 1 product
+    4 products checked, 0 shortened, 1 won't print cleanly
+
+    """
+}
+
+test "plan exits with 0 if every product has a template, and gives a total for an unused one" {
+  Fs.files["list"] = "name\n{"Tea\n".repeat(1203)}".bytes
+  Env.arguments = ["plan", "list", "tiny", "shelf"]
+  expect main() == 0
+  expect Stdout.out == """
+    list 1 (tiny): 1,203 products
+    list 2 (shelf): 0 products
+    1,203 products checked, 0 shortened, 0 won't print cleanly
 
     """
 }

@@ -53,3 +53,8 @@ pub fn summary(refused_count: Int, product_count: Int) -> Text {
   checked = product_count.with_noun("product", "products")
   "{checked} checked, {refused_count.with_commas()} won't print cleanly"
 }
+
+pub fn plan_summary(shortened_count: Int, refused_count: Int, product_count: Int) -> Text {
+  "{product_count.with_noun("product", "products")} checked, "
+    + "{shortened_count.with_commas()} shortened, {refused_count.with_commas()} won't print cleanly"
+}

@@ -37,3 +37,6 @@ test "each of a label's faults is described, with its own field" {
 }
 
 expect summary(1, 1) == "1 product checked, 1 won't print cleanly"
+
+expect plan_summary(1000, 2000, 3000)
+  == "3,000 products checked, 1,000 shortened, 2,000 won't print cleanly"
