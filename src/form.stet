@@ -84,14 +84,20 @@ fn split_content(content: [u8], columns: [Text]) -> List<Piece> {
       rest = after
     } else {
       (name, some(after)) = inside.cut('}') else fail Trouble.unclosed_brace
-
-      // Several columns may have no name, so "" doesn't pick one.
-      column =
-        columns.find_where(each => each == name and name != "") else fail Trouble.no_column(name)
+      column = column_named(name, columns) else fail Trouble.no_column(name)
       pieces.push(:column(column))
       rest = after
     }
   }
+}
+
+// Several columns may have no name, so "" doesn't pick one.
+pub fn column_named(name: Str, columns: [Text]) -> Size? {
+  columns.find_where(each => each == name and name != "")
+}
+
+pub fn Form.has_in_barcode(self, column: Size) -> Bool {
+  @slots.any(slot => slot.box.kind is not :text and slot.pieces.has(:column(column)))
 }
 
 pub spec fn text_of(pieces: [Piece], product: Product) -> Str {
