@@ -1,7 +1,7 @@
 // labels check PRODUCTS TEMPLATE...
 // labels preview PRODUCTS TEMPLATE... [--only PRODUCT]
 // labels compare TEMPLATE...
-// labels plan PRODUCTS TEMPLATE...
+// labels plan PRODUCTS TEMPLATE... [--shorten WORDS]
 //
 // Reads the files that the command line names, prints the answers and chooses the exit code.
 import cli
@@ -19,13 +19,14 @@ import ./report
 import ./syntax
 import ./template { Mistake }
 import ./verdict { Verdict, is_clean }
+import ./words { Word }
 
 // Checks shelf label templates.
 type Command =
   | check(products: cli.File, templates: Templates)  // name the products that won't print cleanly
   | preview(products: cli.File, templates: Templates, Selection)  // draw each label as text
   | compare(templates: Templates)  // compare every box with the old reader's
-  | plan(products: cli.File, templates: Templates)  // give each product the first template it fits
+  | plan(products: cli.File, templates: Templates, Planning)  // split the products among templates
 
 type Templates = List<cli.File> where it.size > 0
 
@@ -33,8 +34,13 @@ data Selection {
   only: Text?,  // just the product whose first cell is this
 }
 
+data Planning {
+  shorten: cli.File?,  // a CSV of column,long,short, for products that fit no template
+}
+
 Command is cli.Cli
 Selection is cli.Cli { only as "--only PRODUCT" }
+Planning is cli.Cli { shorten as "--shorten WORDS" }
 
 // If a run has several outcomes, the highest code wins.
 const all_clean: u8 = 0
@@ -67,16 +73,25 @@ fn bad_file(file: cli.File, why: Str) -> Stopped {
   Stopped { exit_code: bad_input, message: "{file}: {why}" }
 }
 
+fn load_table(file: cli.File) -> ProductList {
+  bytes = read_file(file)
+  text = bytes.utf8() else fail bad_file(file, "it isn't UTF-8")
+  products.parse(text) catch e { fail bad_file(file, "{e}") }
+}
+
 fn load_products(file: cli.File) -> ProductList {
   claim if succeeds {
     any io.read(path, _) returned bytes { path == file.path() and result.has_rows_of(bytes) }
   }
 
-  bytes = read_file(file)
-  text = bytes.utf8() else fail bad_file(file, "it isn't UTF-8")
-  list = products.parse(text) catch e { fail bad_file(file, "{e}") }
+  list = load_table(file)
   if list.products.is_empty() { fail bad_file(file, "it has no products") }
   list
+}
+
+fn load_words(file: cli.File, columns: [Text], forms: [Form]) -> List<Word> {
+  table = load_table(file)
+  words.from_table(table, columns, forms) catch e { fail bad_file(file, e.description()) }
 }
 
 fn load_form(file: cli.File, columns: [Text]) -> Form {
@@ -243,19 +258,32 @@ fn print_label(title: Str, verdict: Verdict, is_preview: Bool) {
   }
 }
 
-fn run_plan(products_file: cli.File, templates: [cli.File]) -> u8 {
+fn run_plan(products_file: cli.File, templates: [cli.File], planning: Planning) -> u8 {
   list = load_products(products_file)
   forms = templates.map(file => load_form(file, list.columns))
-  placements = plan.place_all(list.products, forms)
-  report_plan(placements, forms, templates)
+  word_list: List<Word> = if planning.shorten is some(file) {
+    load_words(file, list.columns, forms)
+  } else {
+    []
+  }
+
+  placements = plan.place_all(list.products, forms, word_list)
+  report_plan(placements, list.columns, forms, templates)
 }
 
-fn report_plan(placements: [Placement], forms: [Form], templates: [cli.File]) -> u8 {
+fn report_plan(
+  placements: [Placement],
+  columns: [Text],
+  forms: [Form],
+  templates: [cli.File],
+) -> u8 {
   require forms.size == templates.size
 
   for placement in placements {
-    if placement.outcome is :refused {
-      _ = report_product(placement.given, forms, templates, is_preview: false)
+    match placement.outcome {
+      :as_given(_) => {}
+      :shortened(at, product) => print_shortened(placement.given, product, columns, templates[at])
+      :refused => _ = report_product(placement.given, forms, templates, is_preview: false)
     }
   }
 
@@ -264,9 +292,17 @@ fn report_plan(placements: [Placement], forms: [Form], templates: [cli.File]) ->
     print("list {at + 1} ({template}): {count.with_noun("product", "products")}")
   }
 
+  shortened_count = placements.count(placement => placement.outcome is :shortened(_, _))
   refused_count = placements.count(placement => placement.outcome is :refused)
-  print(report.plan_summary(0, refused_count, placements.size))
+  print(report.plan_summary(shortened_count, refused_count, placements.size))
   if refused_count == 0 { all_clean } else { label_refused }
+}
+
+fn print_shortened(given: Product, shortened: Product, columns: [Text], template: cli.File) {
+  print("{given.title()} on {template}: SHORTENED")
+  for column, cell in shortened.cells {
+    if cell != given.cells[column] { print("  {columns[column]} is now \"{cell}\"") }
+  }
 }
 
 fn run_compare(templates: [cli.File]) -> u8 {
@@ -308,7 +344,7 @@ fn run(command: Command) -> u8 {
       :preview(list, templates, selection) =>
         run_labels(list, templates, selection.only, true) returned result
       :compare(templates) => run_compare(templates) returned result
-      :plan(list, templates) => run_plan(list, templates) returned result
+      :plan(list, templates, planning) => run_plan(list, templates, planning) returned result
     }
   }
 
@@ -321,7 +357,7 @@ fn run(command: Command) -> u8 {
     :preview(products, templates, selection) =>
       run_labels(products, templates, selection.only, is_preview: true)
     :compare(templates) => run_compare(templates)
-    :plan(products, templates) => run_plan(products, templates)
+    :plan(products, templates, planning) => run_plan(products, templates, planning)
   }
 
   flush_output()

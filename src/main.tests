@@ -420,3 +420,122 @@ test "plan exits with 0 if every product has a template, and gives a total for a
 
     """
 }
+
+fn stock_long_groceries() {
+  stock_groceries([
+    "B1,Organic Chocolate,approximately 90 g,1.20,5012345678900",
+    "B2,Extra Mature West Country Cheddar,350 g,4.75,5012345678900",
+    `B3,"Organic Dark Chocolate ""Thins"", Mint and Lime",approximately 90 g,2.10,5012345678900`,
+    `B4,Traditional Stove Top Espresso Maker and Jug,"6 cups, stainless steel",124.00,5012345678900`,
+    "B5,Organic Chocolates and chocolate Truffles in a Gift Box,200 g,6.00,5012345678900",
+  ])
+  Fs.files["w.csv"] = """
+    column,long,short
+    size,approximately,approx.
+    name,Chocolate,Choc
+    name,Extra Mature,Ex Mat
+    name,Organic,Org
+    name,Traditional,Trad
+    size,stainless steel,s/steel
+
+    """.bytes
+}
+
+const long_groceries_report = """
+  B3 (line 4) on small.lbl: SHORTENED
+    name is now "Org Dark Choc "Thins", Mint and Lime"
+  B4 (line 5) on shelf.lbl: REFUSED
+    text "Traditional Stove Top Espresso Maker and Jug" (template line 2) crosses the right edge by 226 dots
+    text "6 cups, stainless steel" (template line 3) collides with text "£124.00" (template line 4)
+  B4 (line 5) on small.lbl: REFUSED
+    text "Traditional Stove Top Espresso Maker and Jug" (template line 2) crosses the right edge by 88 dots
+    text "6 cups, stainless steel" (template line 3) collides with text "£124.00" (template line 4)
+  B5 (line 6) on shelf.lbl: REFUSED
+    text "Organic Chocolates and chocolate Truffles in a Gift Box" (template line 2) crosses the right edge by 349 dots
+  B5 (line 6) on small.lbl: REFUSED
+    text "Organic Chocolates and chocolate Truffles in a Gift Box" (template line 2) crosses the right edge by 185 dots
+  list 1 (shelf.lbl): 1 product
+  list 2 (small.lbl): 2 products
+  5 products checked, 1 shortened, 2 won't print cleanly
+
+  """
+
+test "plan shortens only what fits nowhere, and refuses a product with its cells as given" {
+  stock_long_groceries()
+  Env.arguments = ["plan", "p.csv", "shelf.lbl", "small.lbl", "--shorten", "w.csv"]
+  expect main() == 1 and Stdout.out == long_groceries_report
+}
+
+const name_only = "L203,400,200\nM20,20 S10 T\"\{name}\"\n"
+
+test "each row works on the result of those before, until the product fits" {
+  Fs.files["p.csv"] =
+    "name\nChocolate Chocolate Chip Cookie\nMilk Chocolate Chip Cookie Dough\nTea\n".bytes
+  Fs.files["t.lbl"] = name_only.bytes
+  Fs.files["w.csv"] =
+    "column,long,short\nname,Chocolate,Choc\nname,Choc Chip,C/C\nname,Cookie,Ckie\n".bytes
+  Env.arguments = ["plan", "p.csv", "t.lbl", "t.lbl", "--shorten", "w.csv"]
+  expect main() == 0
+  expect Stdout.out == """
+    Chocolate Chocolate Chip Cookie (line 2) on t.lbl: SHORTENED
+      name is now "Choc C/C Cookie"
+    Milk Chocolate Chip Cookie Dough (line 3) on t.lbl: SHORTENED
+      name is now "Milk C/C Cookie Dough"
+    list 1 (t.lbl): 3 products
+    list 2 (t.lbl): 0 products
+    3 products checked, 2 shortened, 0 won't print cleanly
+
+    """
+}
+
+test "a row can replace a word that isn't in the font" {
+  Fs.files["p.csv"] = "sku,name\nC1,Łódź Rye\nC2,Rye Łódź\nC3,Łódź-Rye\n".bytes
+  Fs.files["t.lbl"] = name_only.bytes
+  Fs.files["w.csv"] = "column,long,short\nname,Łódź,Lodz\n".bytes
+  Env.arguments = ["plan", "p.csv", "t.lbl", "--shorten", "w.csv"]
+  expect main() == 1
+  expect Stdout.out == """
+    C1 (line 2) on t.lbl: SHORTENED
+      name is now "Lodz Rye"
+    C2 (line 3) on t.lbl: SHORTENED
+      name is now "Rye Lodz"
+    C3 (line 4) on t.lbl: REFUSED
+      text "Łódź-Rye" (template line 2) has U+0141, which isn't in the font
+    list 1 (t.lbl): 2 products
+    3 products checked, 2 shortened, 1 won't print cleanly
+
+    """
+}
+
+test "changed cells are reported from left to right, whatever the order of the rows" {
+  Fs.files["list"] = "name,note,size\nŁ 1,Ł 2,Ł 3\n".bytes
+  Fs.files["shelf"] = `L203,300,100 T"{size} {name}"`.bytes
+  Fs.files["w.csv"] = "column,long,short\nsize,Ł,s\nnote,Ł,x\nname,Ł,n\n".bytes
+  Env.arguments = ["plan", "list", "shelf", "--shorten", "w.csv"]
+  expect main() == 0
+  expect Stdout.out.starts_with(
+    "Ł 1 (line 2) on shelf: SHORTENED\n  name is now \"n 1\"\n  size is now \"s 3\"\nlist 1"
+  )
+}
+
+test "a bad list of words stops plan, even if no product needs it" {
+  stock_groceries(["A1,Earl Grey Tea,80 bags,2.49,5012345678900"])
+  Fs.files["bin.lbl"] = "L300,500,250\nM250,70 Ac W3 C\"B-\{sku}\"\n".bytes
+  header = "column,long,short\n"
+  (contents, message): (List<u8>?, Str) = each(
+    (none, "no such file or folder"),
+    (concat([header, "name,", [0xa3], ",L\n"]), "it isn't UTF-8"),
+    (concat([header, "name,Tea\n"]), "a row has a different number"),
+    (concat([""]), "the header has to be column,long,short"),
+    (
+      concat([header, "name,Earl Grey,EG\nsku,BULK,B\n"]),
+      `line 3: a barcode uses the column "sku"`,
+    ),
+    (concat([header, "name,Tea,Teas\n"]), "line 2: `short` has more characters than `long`"),
+  )
+
+  if contents is some(bytes) { Fs.files["words.csv"] = bytes }
+  Env.arguments = ["plan", "p.csv", "shelf.lbl", "bin.lbl", "--shorten", "words.csv"]
+  expect main() == 2 and Stdout.out == ""
+  expect Log.lines[0].starts_with("labels: words.csv: {message}")
+}
