@@ -1,7 +1,7 @@
 // labels check PRODUCTS TEMPLATE...
 // labels preview PRODUCTS TEMPLATE... [--only PRODUCT]
 // labels compare TEMPLATE...
-// labels plan PRODUCTS TEMPLATE... [--shorten WORDS]
+// labels plan PRODUCTS TEMPLATE... [--shorten WORDS] [--out FOLDER]
 //
 // Reads the files that the command line names, prints the answers and chooses the exit code.
 import cli
@@ -10,6 +10,7 @@ import printf
 import system { Stdout }
 import ./compare { Disagreement }
 import ./form { Form }
+import ./lists
 import ./old_module { OldModule }
 import ./plan { Placement }
 import ./preview
@@ -36,11 +37,12 @@ data Selection {
 
 data Planning {
   shorten: cli.File?,  // a CSV of column,long,short, for products that fit no template
+  out: cli.File?,      // a new folder, for each template's list and the list of refused products
 }
 
 Command is cli.Cli
 Selection is cli.Cli { only as "--only PRODUCT" }
-Planning is cli.Cli { shorten as "--shorten WORDS" }
+Planning is cli.Cli { shorten as "--shorten WORDS", out as "--out FOLDER" }
 
 // If a run has several outcomes, the highest code wins.
 const all_clean: u8 = 0
@@ -258,6 +260,7 @@ fn print_label(title: Str, verdict: Verdict, is_preview: Bool) {
   }
 }
 
+// The lists are saved before anything is printed, so a run that can't save them has no report.
 fn run_plan(products_file: cli.File, templates: [cli.File], planning: Planning) -> u8 {
   list = load_products(products_file)
   forms = templates.map(file => load_form(file, list.columns))
@@ -268,7 +271,20 @@ fn run_plan(products_file: cli.File, templates: [cli.File], planning: Planning) 
   }
 
   placements = plan.place_all(list.products, forms, word_list)
+  if planning.out is some(folder) { save_lists(folder, placements, list.columns, forms.size) }
   report_plan(placements, list.columns, forms, templates)
+}
+
+fn save_lists(folder: cli.File, placements: [Placement], columns: [Text], template_count: Size) {
+  lists.save(folder.path(), placements, columns, template_count) catch e {
+    fail match e {
+      lists.FolderExists(_) => bad_file(folder, "it already exists")
+      lists.Unwritable(unwritable) => Stopped {
+        exit_code: output_lost,
+        message: "{folder}: the lists can't be written: {unwritable.why}",
+      }
+    }
+  }
 }
 
 fn report_plan(

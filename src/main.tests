@@ -1,5 +1,7 @@
 // These tests run the real main, and the real C module, on a fake disk.
+import file_details
 import system { FakeDisk, FakeEnv, FakeLog, FakeStdout }
+import unix
 import ./old_module { OldModule }
 import ./reader
 
@@ -15,7 +17,8 @@ fn stockroom() -> FakeDisk {
 }
 
 with Env = FakeEnv.new(),
-  Fs, Disk = stockroom(),
+  Fs, Disk, FileInfo, FileControl = stockroom(),
+  Process = unix.FakeProcess.new(),
   Log = FakeLog.new(),
   Stdout, Console = FakeStdout.new()
 
@@ -535,7 +538,75 @@ test "a bad list of words stops plan, even if no product needs it" {
   )
 
   if contents is some(bytes) { Fs.files["words.csv"] = bytes }
-  Env.arguments = ["plan", "p.csv", "shelf.lbl", "bin.lbl", "--shorten", "words.csv"]
-  expect main() == 2 and Stdout.out == ""
+  Env.arguments = [
+    "plan", "p.csv", "shelf.lbl", "bin.lbl", "--shorten", "words.csv", "--out", "run",
+  ]
+  expect main() == 2 and Stdout.out == "" and not io.exists("run")
   expect Log.lines[0].starts_with("labels: words.csv: {message}")
+}
+
+test "plan saves each template's list and the refused one, and won't use their folder again" {
+  stock_long_groceries()
+  Env.arguments = ["plan", "p.csv", "shelf.lbl", "small.lbl", "--shorten", "w.csv", "--out", "run"]
+  expect main() == 1 and Stdout.out == long_groceries_report
+  expect io.list_names("run") == ["1.csv", "2.csv", "refused.csv"]
+  given = io.read_text("p.csv")
+  lines = given.lines()
+  expect io.read_text("run/1.csv") == "{lines[0]}\n{lines[1]}\n"
+  expect io.read_text("run/refused.csv") == "{lines[0]}\n{lines[4]}\n{lines[5]}\n"
+
+  // This template refuses every product, and so shows its cells.
+  Fs.files["show.lbl"] = "L203,580,400\nM20,20 E\"\{name}|\{size}\"\n".bytes
+  Stdout.out.clear()
+  Env.arguments = ["check", "run/2.csv", "show.lbl"]
+  expect main() == 1
+  expect Stdout.out == """
+    B2 (line 2) on show.lbl: REFUSED
+      EAN-13 "Extra Mature West Country Cheddar|350 g" (template line 2) needs exactly 13 digits
+    B3 (line 3) on show.lbl: REFUSED
+      EAN-13 "Org Dark Choc "Thins", Mint and Lime|approximately 90 g" (template line 2) needs exactly 13 digits
+    2 products checked, 2 won't print cleanly
+
+    """
+
+  Env.arguments = ["check", "run/2.csv", "small.lbl"]
+  expect main() == 0
+
+  files_before = Fs.files
+  Stdout.out.clear()
+  Env.arguments = ["plan", "p.csv", "shelf.lbl", "--out", "run"]
+  expect main() == 2 and Stdout.out == "" and Log.lines == ["labels: run: it already exists"]
+  expect Fs.files == files_before
+}
+
+test "a list with no products isn't written, and the others keep their numbers" {
+  Fs.files["list"] = "name\nBiscuits!\n".bytes
+  Env.arguments = ["plan", "list", "tiny", "shelf", "shelf", "--out", "run"]
+  expect main() == 0 and io.list_names("run") == ["2.csv"]
+}
+
+test "anything with the folder's name stops plan, and is left alone" {
+  io.make_folders("empty")
+  file_details.make_symlink("nowhere", "link")
+  files_before = Fs.files
+  folder = each("empty", "empty/", "list", "link", ".")
+  Env.arguments = ["plan", "list", "shelf", "--out", folder]
+  expect main() == 2 and Stdout.out == "" and Log.lines == ["labels: {folder}: it already exists"]
+  expect Fs.files == files_before and io.list_names("empty").is_empty()
+}
+
+test "a folder that can't be made exits with 4, and there's no report" {
+  Fs.denied = ["locked"]
+  folder = each("list/run", "gone/run", "locked")
+  Env.arguments = ["plan", "list", "shelf", "--out", folder]
+  expect main() == 4 and Stdout.out == ""
+  expect Log.lines.any(line => line.starts_with("labels: {folder}: the lists can't be written: "))
+}
+
+// The three lists take 16, 22 and 39 bytes.
+test "a disk that fills up exits with 4, and leaves no list" {
+  names_before = io.list_names(".")
+  Fs.free_bytes = each(0, 10, 16, 30, 38, 76)
+  Env.arguments = ["plan", "list", "tiny", "shelf", "--out", "run"]
+  expect main() == 4 and Stdout.out == "" and io.list_names(".") == names_before
 }

@@ -18,6 +18,11 @@ pub fn Placement.template(self) -> Size? {
   }
 }
 
+// The product as it goes in its list.
+pub fn Placement.listed(self) -> read Product {
+  if @outcome is :shortened(_, product) { product } else { @given }
+}
+
 pub fn place_all(products: [Product], forms: [Form], words: [Word]) -> List<Placement> {
   products.map(given => Placement { given, outcome: choose(given, forms, words) })
 }

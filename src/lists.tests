@@ -1,0 +1,54 @@
+import server/scenarios { check_all_or_nothing, check_concurrent }
+import ./products { Product }
+
+table Awkward | text: Str {
+  empty       | ""
+  space       | " "
+  comma       | ","
+  quote       | "\""
+  cr          | "\r"
+  lf          | "\n"
+  bom         | "\u{feff}"
+  formula     | "=1"
+  accent      | "é"
+}
+
+fn cell_of(parts: [Awkward]) -> Text { parts.map(part => part.text).join("") }
+
+test "every cell reads back exactly, in the header too" (
+  header: List<Awkward>,
+  cells: List<List<Awkward>>,
+) {
+  // With one column, an empty cell could be taken for a blank line.
+  width = each(1, 2)
+  columns = copy [cell_of(header), "last"][..width]
+  rows = cells.map(cell => List.filled(width, cell_of(cell)))
+  placements =
+    rows.map(row => Placement { given: Product { line: 2, cells: row }, outcome: :refused })
+  list = products.parse(text_of_list(none, placements, columns))
+  expect list.columns == columns and list.products.map(product => product.cells) == rows
+}
+
+// A program that saves two lists in run/, with its argument as the product in each.
+fn save_argument() -> u8 {
+  given = Product { line: 2, cells: Env.args().map(argument => "{argument}") }
+  placements = [Placement { given, outcome: :as_given(0) }, Placement { given, outcome: :refused }]
+  save("run", placements, ["name"], 1) catch e {
+    return match e {
+      FolderExists(_) => io.report(2, "exists")
+      Unwritable(unwritable) => io.report(4, "{unwritable.why}")
+    }
+  }
+
+  0
+}
+
+test "whatever fails, the folder has all of its lists or isn't there" with scenarios {
+  scenarios.run(save_argument, autostart: false, () => check_all_or_nothing("Tea"))
+}
+
+test "two saves at once never mix their lists" with scenarios {
+  scenarios.run(save_argument, autostart: false, () => check_concurrent("Tea", "Rice", busy: [
+    "busy",
+  ]))
+}
