@@ -37,6 +37,24 @@ if [ -w /dev/full ]; then
   expect_exit 4 sh -c '"$PROGRAM" --help > /dev/full'
 fi
 
+# plan makes a new folder or nothing, and leaves alone whatever has the name.
+mkdir empty
+ln -s nowhere link
+cp products.csv products.before
+for taken in empty link products.csv .; do
+  expect_exit 2 "$PROGRAM" plan products.csv shelf.lbl --out "$taken"
+  expect_text err "$taken: it already exists"
+  test ! -s out
+done
+rmdir empty
+test ! -e nowhere
+cmp products.csv products.before
+
+expect_exit 4 "$PROGRAM" plan products.csv shelf.lbl --out missing/lists
+expect_text err "missing/lists: the lists can't be written"
+test ! -s out
+test ! -e missing
+
 expect_exit 2 "$PROGRAM" compare missing
 expect_text err 'no such file or folder'
 

@@ -21,6 +21,23 @@ END
 "$PROGRAM" preview products.csv shelf.lbl bin.lbl --only 100318 > out
 test "$(grep -c 'Crème.*Fraîche' out)" = 2
 
+code=0
+"$PROGRAM" plan products.csv shelf.lbl --shorten words.csv --out lists > out || code=$?
+test "$code" = 1
+diff - out <<'END'
+100377 (line 4) on shelf.lbl: SHORTENED
+  name is now "Ex Mat West Country Cheddar"
+100412 (line 5) on shelf.lbl: SHORTENED
+  size is now "15 bar, steel"
+100590 (line 7) on shelf.lbl: REFUSED
+  EAN-13 "5012345678901" (template line 5) has the wrong check digit
+list 1 (shelf.lbl): 5 products
+6 products checked, 2 shortened, 1 won't print cleanly
+END
+test "$(echo lists/*)" = "lists/1.csv lists/refused.csv"
+test "$("$PROGRAM" check lists/1.csv shelf.lbl)" = "5 products checked, 0 won't print cleanly"
+sed -n '1p; 7p' products.csv | diff - lists/refused.csv
+
 # The same six products, 50,000 times over.
 awk 'NR == 1 { print; next } { for (i = 0; i < 50000; i++) print }' products.csv > long.csv
 code=0
@@ -28,6 +45,13 @@ code=0
 test "$code" = 1
 test "$(grep -c REFUSED out)" = 200000
 test "$(tail -n 1 out)" = "300,000 products checked, 200,000 won't print cleanly"
+
+code=0
+"$PROGRAM" plan long.csv shelf.lbl --shorten words.csv --out long > out || code=$?
+test "$code" = 1
+test "$(tail -n 1 out)" = "300,000 products checked, 100,000 shortened, 50,000 won't print cleanly"
+test "$("$PROGRAM" check long/1.csv shelf.lbl)" = "250,000 products checked, 0 won't print cleanly"
+test "$(grep -c '^100590,' long/refused.csv)" = 50000
 
 awk 'BEGIN {
   print "L300,9999,9999"

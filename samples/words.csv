@@ -1,0 +1,3 @@
+column,long,short
+name,Extra Mature,Ex Mat
+size,brushed steel,steel
