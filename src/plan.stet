@@ -2,7 +2,7 @@
 
 import ./form { Form }
 import ./products { Product }
-import ./verdict { Verdict }
+import ./verdict { Verdict, is_clean }
 import ./words { Word }
 
 // A template is a position among the forms, which are in order of preference.
@@ -23,11 +23,46 @@ pub fn Placement.listed(self) -> read Product {
   if @outcome is :shortened(_, product) { product } else { @given }
 }
 
+// It's clean on this template, and on none that's preferred.
+pub spec fn is_first_fit(template: Size, product: Product, forms: [Form]) -> Bool {
+  template < forms.size
+    and is_clean(forms[template], product)
+    and every earlier in 0..template { not is_clean(forms[earlier], product) }
+}
+
+pub spec fn fits_none(product: Product, forms: [Form]) -> Bool {
+  every form in forms { not is_clean(form, product) }
+}
+
+// The two differ only in columns that have a word to shorten.
+pub spec fn differs_only_by(product: Product, given: Product, words: [Word]) -> Bool {
+  product.cells.size == given.cells.size and every column in 0..given.cells.size {
+    product.cells[column] == given.cells[column] or any word in words { word.column == column }
+  }
+}
+
+// It doesn't say which rows are applied, or that they're all tried before a product is refused.
+pub spec fn Placement.is_sound(self, forms: [Form], words: [Word]) -> Bool {
+  match @outcome {
+    :as_given(template) => is_first_fit(template, @given, forms)
+    :shortened(template, product) => fits_none(@given, forms)
+      and template < forms.size
+      and is_clean(forms[template], product)
+      and differs_only_by(product, @given, words)
+    :refused => fits_none(@given, forms)
+  }
+}
+
 pub fn place_all(products: [Product], forms: [Form], words: [Word]) -> List<Placement> {
+  claim result.map(placement => placement.given) == products
+  claim every placement in result { placement.is_sound(forms, words) }
+
   products.map(given => Placement { given, outcome: choose(given, forms, words) })
 }
 
 fn choose(given: Product, forms: [Form], words: [Word]) -> Outcome {
+  claim Placement { given, outcome: result }.is_sound(forms, words)
+
   if first_fit(given, forms) is some(template) { return :as_given(template) }
 
   var product = copy given
@@ -44,6 +79,11 @@ fn choose(given: Product, forms: [Form], words: [Word]) -> Outcome {
 
 // Undoes each cell's shortening, from left to right, if the label is clean without it.
 fn put_back(take product: Product, given: Product, form: Form) -> Product {
+  claim if is_clean(form, old product) { is_clean(form, result) }
+  claim result.cells.size == (old product).cells.size and every column, cell in result.cells {
+    cell == (old product).cells[column] or cell == given.cells.get(column)
+  }
+
   for column, cell in given.cells {
     if product.cells[column] == cell { continue }
     short = replace(edit product.cells[column], cell)
@@ -54,7 +94,16 @@ fn put_back(take product: Product, given: Product, form: Form) -> Product {
 }
 
 fn first_fit(product: Product, forms: [Form]) -> Size? {
+  claim match result {
+    some(template) => is_first_fit(template, product, forms)
+    none => fits_none(product, forms)
+  }
+
   forms.find_where(form => fits(product, form))
 }
 
-fn fits(product: Product, form: Form) -> Bool { Verdict(form, product).faults.is_empty() }
+fn fits(product: Product, form: Form) -> Bool {
+  claim result == is_clean(form, product)
+
+  Verdict(form, product).faults.is_empty()
+}
