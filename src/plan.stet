@@ -3,7 +3,7 @@
 import ./form { Form }
 import ./products { Product }
 import ./verdict { Verdict, is_clean }
-import ./words { Word }
+import ./words { Word, avoid_barcodes }
 
 // A template is a position among the forms, which are in order of preference.
 pub type Outcome = as_given(template: Size) | shortened(template: Size, Product) | refused
@@ -53,11 +53,29 @@ pub spec fn Placement.is_sound(self, forms: [Form], words: [Word]) -> Bool {
   }
 }
 
+// What's scanned is what was given, whichever of the templates the product is printed on.
+pub spec fn Placement.keeps_barcodes(self, forms: [Form]) -> Bool {
+  every each in forms { each.has_same_barcodes(@listed(), @given) }
+}
+
 pub fn place_all(products: [Product], forms: [Form], words: [Word]) -> List<Placement> {
+  proved require avoid_barcodes(words, forms)
   claim result.map(placement => placement.given) == products
   claim every placement in result { placement.is_sound(forms, words) }
+  claim every placement in result { placement.keeps_barcodes(forms) } by {
+    sound_keeps_barcodes(placement, forms, words)
+  }
 
   products.map(given => Placement { given, outcome: choose(given, forms, words) })
+}
+
+proof fn sound_keeps_barcodes(placement: Placement, forms: [Form], words: [Word]) {
+  require placement.is_sound(forms, words), avoid_barcodes(words, forms)
+  claim placement.keeps_barcodes(forms)
+
+  prove every each in forms { each.has_same_barcodes(placement.listed(), placement.given) } by {
+    form.barcodes_need_only_their_columns(each, placement.listed(), placement.given)
+  }
 }
 
 fn choose(given: Product, forms: [Form], words: [Word]) -> Outcome {

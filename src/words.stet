@@ -20,8 +20,16 @@ pub fn BadWords.description(self) -> Text {
   }
 }
 
+pub spec fn avoid_barcodes(words: [Word], forms: [Form]) -> Bool {
+  every word in words {
+    every form in forms { not form.has_in_barcode(word.column) }
+  }
+}
+
 // `table` is the file, read as a product list is. `columns` and `forms` are the run's.
 pub fn from_table(table: ProductList, columns: [Text], forms: [Form]) -> List<Word> {
+  claim if succeeds { avoid_barcodes(result, forms) }
+
   if table.columns != ["column", "long", "short"] { fail BadWords.wrong_header }
   var words = List<Word>()
   for row in table.products {
