@@ -44,11 +44,59 @@ fn add_list(
 }
 
 // With no template, it's the list of refused products.
+spec fn rows_of_list(template: Size?, placements: [Placement], columns: [Text]) -> [List<Text>] {
+  [copy columns] + placements
+    .filter(placement => placement.template() == template)
+    .map(placement => placement.listed().cells)
+}
+
+// A row with no cells can't be written, but no product list has one.
+spec fn reads_back_as(text: [u8], rows: [List<Text>]) -> Bool {
+  if csv.has_valid_row_sizes(rows) {
+    csv.has_same_cells(rows, csv.table_of(csv.without_bom(text, true), ','))
+  }
+}
+
 fn text_of_list(template: Size?, placements: [Placement], columns: [Text]) -> Text {
+  claim reads_back_as(result, rows_of_list(template, placements, columns))
+
+  spec rows = rows_of_list(template, placements, columns)
+  spec is_valid = csv.has_valid_row_sizes(rows)
   var out = csv.Writer.for_programs(',', line_ending: :lf)
   out.write_row(columns)
-  for placement in placements {
-    if placement.template() == template { out.write_row(placement.listed().cells) }
+  prove if is_valid {
+    csv.is_written_table(out.pending_text(), rows[..1], ',', false)
+  } by {
+    csv.written_table_grows(out.pending_text(), "", rows, 0, out)
+  }
+
+  spec var done = 1
+  for at, placement in placements {
+    invariant done == rows_of_list(template, placements[..at], columns).size
+    invariant 0 < done <= rows.size
+    invariant not out.escapes_formulas() and out.separator_byte() == ',' and out.is_between_rows()
+    invariant if is_valid {
+      csv.is_written_table(out.pending_text(), rows[..done], ',', false)
+    }
+
+    if placement.template() == template {
+      spec before = out.pending_text()
+      out.write_row(placement.listed().cells)
+      prove done < rows.size and rows[done] == placement.listed().cells
+      prove if is_valid {
+        csv.is_written_table(out.pending_text(), rows[..done + 1], ',', false)
+      } by {
+        csv.written_table_grows(out.pending_text(), before, rows, done, out)
+      }
+
+      spec done += 1
+    }
+  }
+
+  prove reads_back_as(out.pending_text(), rows) by {
+    if is_valid {
+      csv.written_table_reads_back(out.pending_text(), rows, ',', false)
+    }
   }
 
   out.take_text()
