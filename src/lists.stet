@@ -12,6 +12,16 @@ pub data Unwritable { why: Text }
 // The folder appears with all of its lists or not at all, since a list that's missing would look
 // like one with no products.
 pub fn save(folder: Path, placements: [Placement], columns: [Text], template_count: Size) {
+  claim before file_trees.save_tree_with(to, _, _) { to == folder }
+  claim if succeeds { file_trees.save_tree_with returned _ }
+
+  // Each list is saved under its own template's number.
+  claim before add_list(_, name, template, listed, header) {
+    name == (if template is some(at) { "{at + 1}.csv" } else { "refused.csv" })
+      and listed == placements
+      and header == columns
+  }
+
   // The save refuses a name that's taken too, but it calls one such as "." invalid.
   is_taken = io.exists(folder) catch e { fail Unwritable { why: "{e.reason}" } }
   if is_taken { fail FolderExists {} }
@@ -23,6 +33,11 @@ pub fn save(folder: Path, placements: [Placement], columns: [Text], template_cou
   }
 
   file_trees.save_tree_with(folder, options, tree => {
+    claim if succeeds {
+      add_list(template: none) returned _
+        and every at in 0..template_count { add_list(template: at) returned _ }
+    }
+
     for at in 0..template_count { add_list(edit tree, "{at + 1}.csv", at, placements, columns) }
     add_list(edit tree, "refused.csv", none, placements, columns)
   }) catch e {
@@ -38,6 +53,15 @@ fn add_list(
   placements: [Placement],
   columns: [Text],
 ) {
+  claim if succeeds {
+    (file_trees.TreeWriter.add_file(name: name) returned _)
+      == any placement in placements { placement.template() == template }
+  }
+
+  claim before file_trees.TreeWriter.add_file(_, _, _, _) {
+    text_of_list(template, placements, columns) returned _
+  }
+
   if not placements.any(placement => placement.template() == template) { return }
   text = text_of_list(template, placements, columns)
   tree.add_file(name, add => add(text))

@@ -5,6 +5,7 @@
 //
 // Reads the files that the command line names, prints the answers and chooses the exit code.
 import cli
+import file_trees
 import io
 import printf
 import system { Stdout }
@@ -21,6 +22,15 @@ import ./syntax
 import ./template { Mistake }
 import ./verdict { Verdict, is_clean }
 import ./words { Word }
+
+// Files are only ever written into a new folder, which doesn't take the place of anything.
+claim never uses files except [
+  files.read,
+  file_trees.save_tree_with,
+  file_trees.TreeWriter.add_file,
+]
+
+claim before file_trees.save_tree_with(_, options, _) { not options.replace_target }
 
 // Checks shelf label templates.
 type Command =
@@ -262,6 +272,37 @@ fn print_label(title: Str, verdict: Verdict, is_preview: Bool) {
 
 // The lists are saved before anything is printed, so a run that can't save them has no report.
 fn run_plan(products_file: cli.File, templates: [cli.File], planning: Planning) -> u8 {
+  claim if succeeds { last report_plan returned code and code == result }
+
+  // What's planned is what was loaded: at least one product, and a field on every template.
+  claim before plan.place_all(products, forms, _) {
+    not products.is_empty()
+      and every form in forms { not form.slots.is_empty() }
+      and forms.size == templates.size
+      and any load_products(file) returned list {
+        file == products_file
+          and products == list.products
+          and every at, form in forms { load_form(templates[at], list.columns) returned form }
+      }
+  }
+
+  // That plan is the one that's saved, and the one that's reported.
+  claim before lists.save(folder, placements, columns, template_count) {
+    planning.out is some(out)
+      and folder == out.path()
+      and template_count == templates.size
+      and plan.place_all returned placements
+      and any load_products(_) returned list { columns == list.columns }
+  }
+
+  claim before report_plan(placements, _, forms, files) {
+    files == templates and plan.place_all(_, forms, _) returned placements
+  }
+
+  // Nothing is printed unless every file was good, and the lists that were asked for are saved.
+  claim if fails { Console.print never called }
+  claim before Console.print(_) { planning.out is none or lists.save returned _ }
+
   list = load_products(products_file)
   forms = templates.map(file => load_form(file, list.columns))
   word_list: List<Word> = if planning.shorten is some(file) {
@@ -294,6 +335,22 @@ fn report_plan(
   templates: [cli.File],
 ) -> u8 {
   require forms.size == templates.size
+  claim result == if any placement in placements { placement.outcome is :refused } { 1 } else { 0 }
+  claim every placement in placements {
+    if placement.outcome is :refused {
+      every at, form in forms {
+        is_clean(form, placement.given) or was_named(placement.given, templates[at])
+      }
+    }
+  }
+
+  // No product is shortened without a word about it.
+  claim every placement in placements {
+    if placement.outcome is :shortened(at, product) {
+      at < templates.size
+        and print_shortened(placement.given, product, columns, templates[at]) called
+    }
+  }
 
   for placement in placements {
     match placement.outcome {
@@ -315,6 +372,12 @@ fn report_plan(
 }
 
 fn print_shortened(given: Product, shortened: Product, columns: [Text], template: cli.File) {
+  claim print("{given.title()} on {template}: SHORTENED") called
+  claim every column, cell in shortened.cells {
+    cell == given.cells.get(column)
+      or column < columns.size and print("  {columns[column]} is now \"{cell}\"") called
+  }
+
   print("{given.title()} on {template}: SHORTENED")
   for column, cell in shortened.cells {
     if cell != given.cells[column] { print("  {columns[column]} is now \"{cell}\"") }
