@@ -122,22 +122,6 @@ pub proof fn barcodes_need_only_their_columns(form: Form, a: Product, b: Product
     }
 
   claim form.has_same_barcodes(a, b)
-
-  prove every slot in form.slots {
-    slot.box.kind is :text or text_of(slot.pieces, a) == text_of(slot.pieces, b)
-  } by {
-    text_needs_only_its_columns(slot.pieces, a, b)
-  }
-}
-
-proof fn text_needs_only_its_columns(pieces: [Piece], a: Product, b: Product) {
-  claim if every piece in pieces {
-    if piece is :column(column) { a.cells.get(column) == b.cells.get(column) }
-  } {
-    text_of(pieces, a) == text_of(pieces, b)
-  }
-
-  if pieces.size > 0 { text_needs_only_its_columns(pieces[..pieces.size - 1], a, b) }
 }
 
 // The product has to come from the list whose columns the form was made with.

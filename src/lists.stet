@@ -98,7 +98,8 @@ fn text_of_list(template: Size?, placements: [Placement], columns: [Text]) -> Te
   for at, placement in placements {
     invariant done == rows_of_list(template, placements[..at], columns).size
     invariant 0 < done <= rows.size
-    invariant not out.escapes_formulas() and out.separator_byte() == ',' and out.is_between_rows()
+
+    // The text so far holds the first `done` rows.
     invariant if is_valid {
       csv.is_written_table(out.pending_text(), rows[..done], ',', false)
     }
