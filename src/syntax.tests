@@ -28,6 +28,11 @@ test "commands need no spaces between them, and a comment ends with its line" {
   ]
 }
 
+test "only LF ends a comment, and not what some editors show as a line break" {
+  other_break = each("\u{2028}", "\u{2029}", "\u{85}", "\u{b}", "\u{c}")
+  expect parse("; hi{other_break}T\"a\"\nN") == [:new_line]
+}
+
 test "a value that's malformed or out of range is refused" {
   source = each(
     "M1",
