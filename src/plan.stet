@@ -66,6 +66,18 @@ pub fn place_all(products: [Product], forms: [Form], words: [Word]) -> List<Plac
     sound_keeps_barcodes(placement, forms, words)
   }
 
+  // What goes in a template's list prints cleanly on it. Only a product that needs it is changed,
+  // and only a refused one is on no template.
+  claim every placement in result {
+    match placement.template() {
+      some(at) => at < forms.size
+        and is_clean(forms[at], placement.listed())
+        and (placement.listed() == placement.given or fits_none(placement.given, forms))
+        and placement.outcome is not :refused
+      none => placement.listed() == placement.given and placement.outcome is :refused
+    }
+  }
+
   products.map(given => Placement { given, outcome: choose(given, forms, words) })
 }
 
