@@ -1,5 +1,8 @@
 # Notes
 
+## Open question
+- What should `--omit` do with a column that a template prints, such as `price`? The ticket asks for the list without it, but that list couldn't be printed, which breaks rule 10. For now `plan` stops with 2, and names the column and the template. It does so only if that template is given a product, since no other gets a list. It stops without `--out` too, so that a trial run tells what the real one will do.
+
 ## Rules that must always hold
 1. Every box has the same position and rotation, in whole printer dots, as the old reader gives it.
 2. A setting lasts until it's changed.
@@ -13,6 +16,8 @@
 10. `plan` puts every product in exactly one list, and each numbered list passes `check` on its template.
 11. Shortening never changes a barcode, or a product that fits some template as given.
 12. `plan` never changes a file that was already there.
+13. Every cell that `plan` writes is exactly what it would be without `--omit`, under its own column's name.
+14. `refused.csv` is the same with or without `--omit`.
 
 ## Other rules
 - A barcode's margin is 10 narrow bars at each end for Code 128. For EAN-13 it's 11 before and 7 after.
@@ -34,7 +39,9 @@
 - `plan` gives each product to the first template on which it's clean as given. Only one that fits none is shortened, a row of WORDS at a time, until a template takes it. Changed cells are then put back, left to right, wherever it stays clean on that template. If nothing fits, it's refused as given.
 - A row of WORDS replaces `long` where it has a space or the cell's end on both sides, as the cell was before that row. Two matches may share the space between them.
 - A row of WORDS stops `plan` if its column is missing or is in a barcode, or if `short` is empty or has more characters than `long`. Characters are Unicode code points. An empty column name picks no column, as in a template.
-- `plan` looks at the list, the templates, WORDS and FOLDER in that order, and names the first that's wrong.
+- `--omit` leaves a column out of every numbered list's header and rows, and the others keep their order. Naming a column twice is the same as naming it once.
+- A name for `--omit` that's empty, that the product list lacks, or that's the first column's, stops `plan` with 2, even without `--out`.
+- `plan` looks at the list, the templates, WORDS, the names for `--omit` as given, whether a list needs one of those columns, and FOLDER, in that order. It names the first that's wrong.
 - FOLDER mustn't exist, even as an empty folder, a file or a link. The folder above it has to, or `plan` exits with 4.
 - FOLDER appears with all of its lists or not at all, before the report is printed. If it can't be written, there's no report.
 - A list's rows end in LF. Its cells are quoted only where CSV needs it, and one that a spreadsheet would take for a formula is left as it is.
