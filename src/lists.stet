@@ -10,16 +10,23 @@ pub data FolderExists {}
 pub data Unwritable { why: Text }
 
 // The folder appears with all of its lists or not at all, since a list that's missing would look
-// like one with no products.
-pub fn save(folder: Path, placements: [Placement], columns: [Text], template_count: Size) {
+// like one with no products. `omitted` has the positions of the columns that only refused.csv gets.
+pub fn save(
+  folder: Path,
+  placements: [Placement],
+  columns: [Text],
+  omitted: [Size],
+  template_count: Size,
+) {
   claim before file_trees.save_tree_with(to, _, _) { to == folder }
   claim if succeeds { file_trees.save_tree_with returned _ }
 
-  // Each list is saved under its own template's number.
-  claim before add_list(_, name, template, listed, header) {
+  // Each list is saved under its own template's number, and the refused one keeps every column.
+  claim before add_list(_, name, template, listed, header, left_out) {
     name == (if template is some(at) { "{at + 1}.csv" } else { "refused.csv" })
       and listed == placements
       and header == columns
+      and if template is none { left_out.is_empty() } else { left_out == omitted }
   }
 
   // The save refuses a name that's taken too, but it calls one such as "." invalid.
@@ -38,8 +45,11 @@ pub fn save(folder: Path, placements: [Placement], columns: [Text], template_cou
         and every at in 0..template_count { add_list(template: at) returned _ }
     }
 
-    for at in 0..template_count { add_list(edit tree, "{at + 1}.csv", at, placements, columns) }
-    add_list(edit tree, "refused.csv", none, placements, columns)
+    for at in 0..template_count {
+      add_list(edit tree, "{at + 1}.csv", at, placements, columns, omitted)
+    }
+
+    add_list(edit tree, "refused.csv", none, placements, columns, omitted: [])
   }) catch e {
     if e.code == "exists" { fail FolderExists {} }
     fail Unwritable { why: "{e}" }
@@ -52,6 +62,7 @@ fn add_list(
   template: Size?,
   placements: [Placement],
   columns: [Text],
+  omitted: [Size],
 ) {
   claim if succeeds {
     (file_trees.TreeWriter.add_file(name: name) returned _)
@@ -59,19 +70,41 @@ fn add_list(
   }
 
   claim before file_trees.TreeWriter.add_file(_, _, _, _) {
-    text_of_list(template, placements, columns) returned _
+    text_of_list(template, placements, columns, omitted) returned _
   }
 
   if not placements.any(placement => placement.template() == template) { return }
-  text = text_of_list(template, placements, columns)
+  text = text_of_list(template, placements, columns, omitted)
   tree.add_file(name, add => add(text))
 }
 
+// The header and the products lose the same positions, so each cell stays under its column's name.
+spec fn kept_cells(row: [Text], omitted: [Size]) -> [Text] {
+  range_list(0, row.size).filter(column => not omitted.has(column)).map(column => row[column])
+}
+
+fn without(row: [Text], omitted: [Size]) -> List<Text> {
+  claim result == kept_cells(row, omitted)
+
+  var kept = List<Text>()
+  for column, cell in row {
+    if not omitted.has(column) { kept.push(cell) }
+  }
+
+  kept
+}
+
 // With no template, it's the list of refused products.
-spec fn rows_of_list(template: Size?, placements: [Placement], columns: [Text]) -> [List<Text>] {
-  [copy columns] + placements
-    .filter(placement => placement.template() == template)
-    .map(placement => placement.listed().cells)
+spec fn rows_of_list(
+  template: Size?,
+  placements: [Placement],
+  columns: [Text],
+  omitted: [Size],
+) -> [List<Text>] {
+  [kept_cells(columns, omitted)]
+    + placements
+      .filter(placement => placement.template() == template)
+      .map(placement => kept_cells(placement.listed().cells, omitted))
 }
 
 // A row with no cells can't be written, but no product list has one.
@@ -81,13 +114,18 @@ spec fn reads_back_as(text: [u8], rows: [List<Text>]) -> Bool {
   }
 }
 
-fn text_of_list(template: Size?, placements: [Placement], columns: [Text]) -> Text {
-  claim reads_back_as(result, rows_of_list(template, placements, columns))
+fn text_of_list(
+  template: Size?,
+  placements: [Placement],
+  columns: [Text],
+  omitted: [Size],
+) -> Text {
+  claim reads_back_as(result, rows_of_list(template, placements, columns, omitted))
 
-  spec rows = rows_of_list(template, placements, columns)
+  spec rows = rows_of_list(template, placements, columns, omitted)
   spec is_valid = csv.has_valid_row_sizes(rows)
   var out = csv.Writer.for_programs(',', line_ending: :lf)
-  out.write_row(columns)
+  out.write_row(without(columns, omitted))
   prove if is_valid {
     csv.is_written_table(out.pending_text(), rows[..1], ',', false)
   } by {
@@ -96,7 +134,7 @@ fn text_of_list(template: Size?, placements: [Placement], columns: [Text]) -> Te
 
   spec var done = 1
   for at, placement in placements {
-    invariant done == rows_of_list(template, placements[..at], columns).size
+    invariant done == rows_of_list(template, placements[..at], columns, omitted).size
     invariant 0 < done <= rows.size
 
     // The text so far holds the first `done` rows.
@@ -106,8 +144,8 @@ fn text_of_list(template: Size?, placements: [Placement], columns: [Text]) -> Te
 
     if placement.template() == template {
       spec before = out.pending_text()
-      out.write_row(placement.listed().cells)
-      prove done < rows.size and rows[done] == placement.listed().cells
+      out.write_row(without(placement.listed().cells, omitted))
+      prove done < rows.size and rows[done] == kept_cells(placement.listed().cells, omitted)
       prove if is_valid {
         csv.is_written_table(out.pending_text(), rows[..done + 1], ',', false)
       } by {

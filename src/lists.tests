@@ -25,15 +25,40 @@ test "every cell reads back exactly, in the header too" (
   rows = cells.map(cell => List.filled(width, cell_of(cell)))
   placements =
     rows.map(row => Placement { given: Product { line: 2, cells: row }, outcome: :refused })
-  list = products.parse(text_of_list(none, placements, columns))
+  list = products.parse(text_of_list(none, placements, columns, omitted: []))
   expect list.columns == columns and list.products.map(product => product.cells) == rows
+}
+
+data Column { cell: List<Awkward>, is_omitted: Bool }
+
+// If only the first column is left, an empty cell could be taken for a blank line.
+test "the columns that aren't omitted keep their order, and their cells" (
+  first_cell: List<Awkward>,
+  others: List<Column>,
+) {
+  var columns: List<Text> = [each("sku", "")], cells: List<Text> = [cell_of(first_cell)]
+  var kept_columns = copy columns, kept_row = copy cells, omitted = List<Size>()
+  for at, column in others {
+    columns.push("column {at}")
+    cells.push(cell_of(column.cell))
+    if column.is_omitted {
+      omitted.insert(0, at + 1)
+    } else {
+      kept_columns.push("column {at}")
+      kept_row.push(cell_of(column.cell))
+    }
+  }
+
+  placement = Placement { given: Product { line: 2, cells }, outcome: :as_given(0) }
+  list = products.parse(text_of_list(0, [placement], columns, omitted))
+  expect list.columns == kept_columns and list.products.map(product => product.cells) == [kept_row]
 }
 
 // A program that saves two lists in run/, with its argument as the product in each.
 fn save_argument() -> u8 {
   given = Product { line: 2, cells: Env.args().map(argument => "{argument}") }
   placements = [Placement { given, outcome: :as_given(0) }, Placement { given, outcome: :refused }]
-  save("run", placements, ["name"], 1) catch e {
+  save("run", placements, ["name"], [], 1) catch e {
     return match e {
       FolderExists(_) => io.report(2, "exists")
       Unwritable(unwritable) => io.report(4, "{unwritable.why}")

@@ -287,7 +287,7 @@ fn run_plan(products_file: cli.File, templates: [cli.File], planning: Planning) 
   }
 
   // That plan is the one that's saved, and the one that's reported.
-  claim before lists.save(folder, placements, columns, template_count) {
+  claim before lists.save(folder, placements, columns, _, template_count) {
     planning.out is some(out)
       and folder == out.path()
       and template_count == templates.size
@@ -317,7 +317,7 @@ fn run_plan(products_file: cli.File, templates: [cli.File], planning: Planning) 
 }
 
 fn save_lists(folder: cli.File, placements: [Placement], columns: [Text], template_count: Size) {
-  lists.save(folder.path(), placements, columns, template_count) catch e {
+  lists.save(folder.path(), placements, columns, [], template_count) catch e {
     fail match e {
       lists.FolderExists(_) => bad_file(folder, "it already exists")
       lists.Unwritable(unwritable) => Stopped {
