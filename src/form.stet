@@ -96,6 +96,10 @@ pub fn column_named(name: Str, columns: [Text]) -> Size? {
   columns.find_where(each => each == name and name != "")
 }
 
+pub fn Form.prints(self, column: Size) -> Bool {
+  @slots.any(slot => slot.pieces.has(:column(column)))
+}
+
 pub fn Form.has_in_barcode(self, column: Size) -> Bool {
   @slots.any(slot => slot.box.kind is not :text and slot.pieces.has(:column(column)))
 }
