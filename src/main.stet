@@ -1,7 +1,7 @@
 // labels check PRODUCTS TEMPLATE...
 // labels preview PRODUCTS TEMPLATE... [--only PRODUCT]
 // labels compare TEMPLATE...
-// labels plan PRODUCTS TEMPLATE... [--shorten WORDS] [--out FOLDER]
+// labels plan PRODUCTS TEMPLATE... [--shorten WORDS] [--out FOLDER] [--omit COLUMN]...
 //
 // Reads the files that the command line names, prints the answers and chooses the exit code.
 import cli
@@ -13,6 +13,7 @@ import ./compare { Disagreement }
 import ./form { Form }
 import ./lists
 import ./old_module { OldModule }
+import ./omit
 import ./plan { Placement }
 import ./preview
 import ./products { Product, ProductList }
@@ -48,11 +49,15 @@ data Selection {
 data Planning {
   shorten: cli.File?,  // a CSV of column,long,short, for products that fit no template
   out: cli.File?,      // a new folder, for each template's list and the list of refused products
+  omit: List<Text>,    // a column to leave out of the numbered lists, which can be given again
 }
 
 Command is cli.Cli
 Selection is cli.Cli { only as "--only PRODUCT" }
-Planning is cli.Cli { shorten as "--shorten WORDS", out as "--out FOLDER" }
+
+Planning is cli.Cli {
+  shorten as "--shorten WORDS", out as "--out FOLDER", omit as "--omit COLUMN"
+}
 
 // If a run has several outcomes, the highest code wins.
 const all_clean: u8 = 0
@@ -311,13 +316,34 @@ fn run_plan(products_file: cli.File, templates: [cli.File], planning: Planning) 
     []
   }
 
+  omitted = omit.columns_named(planning.omit, list.columns) catch e {
+    fail bad_omit(e.description())
+  }
+
   placements = plan.place_all(list.products, forms, word_list)
-  if planning.out is some(folder) { save_lists(folder, placements, list.columns, forms.size) }
+  if omit.first_needed(omitted, forms, placements) is some(needed) {
+    fail bad_omit(
+      "{templates[needed.template]} prints the column \"{list.columns[needed.column]}\", so list {needed.template + 1} needs it"
+    )
+  }
+
+  if planning.out is some(folder) {
+    save_lists(folder, placements, list.columns, omitted, forms.size)
+  }
+
   report_plan(placements, list.columns, forms, templates)
 }
 
-fn save_lists(folder: cli.File, placements: [Placement], columns: [Text], template_count: Size) {
-  lists.save(folder.path(), placements, columns, [], template_count) catch e {
+fn bad_omit(why: Str) -> Stopped { Stopped { exit_code: bad_input, message: "--omit: {why}" } }
+
+fn save_lists(
+  folder: cli.File,
+  placements: [Placement],
+  columns: [Text],
+  omitted: [Size],
+  template_count: Size,
+) {
+  lists.save(folder.path(), placements, columns, omitted, template_count) catch e {
     fail match e {
       lists.FolderExists(_) => bad_file(folder, "it already exists")
       lists.Unwritable(unwritable) => Stopped {

@@ -610,3 +610,195 @@ test "a disk that fills up exits with 4, and leaves no list" {
   Env.arguments = ["plan", "list", "tiny", "shelf", "--out", "run"]
   expect main() == 4 and Stdout.out == "" and io.list_names(".") == names_before
 }
+
+// Adds p.csv with costs and suppliers, two templates that print neither, and w.csv.
+fn stock_costs() {
+  for (file, points) in [("shelf.lbl", 11), ("small.lbl", 9)] {
+    Fs.files[file] = """
+      L203,580,400
+      M25,15 S{points} T"\{name}"
+      M555,100 Ar S22 T"£\{price}"
+      M40,215 Al H110 E"\{ean}"
+
+      """.bytes
+  }
+
+  Fs.files["p.csv"] = """
+    sku,cost,name,price,ean,supplier
+    A1,1.10,Earl Grey Tea,2.49,0036000291452,"Leaf, Bud & Co"
+    A2,2.95,Extra Mature West Country Cheddar,4.75,5012345678900,Vale Dairy
+    A3,0.40,Oat Biscuits,0.95,5012345678901,Mill Lane
+    A4,,"Organic Dark Chocolate ""Thins"", Mint and Lime",2.10,5012345678900,Cocoa House
+    A5,0.90,Basmati Rice,1.85,4006381333931,Mill Lane
+
+    """.bytes
+  Fs.files["w.csv"] = "column,long,short\nname,Organic,Org\nname,Chocolate,Choc\n".bytes
+}
+
+// Runs a command line that's split at its spaces, and forgets what earlier runs printed.
+fn labels(line: Str) -> u8 {
+  Stdout.out.clear()
+  Log.lines.clear()
+  Env.arguments = line.split(' ').map(word => "{word}")
+  main()
+}
+
+const plan_without_costs = "plan p.csv shelf.lbl small.lbl --omit supplier --shorten w.csv --omit cost --out today --omit supplier"
+
+test "--omit leaves columns out of the numbered lists, but not out of refused.csv" {
+  stock_costs()
+  expect labels(plan_without_costs) == 1
+  expect Stdout.out == """
+    A3 (line 4) on shelf.lbl: REFUSED
+      EAN-13 "5012345678901" (template line 4) has the wrong check digit
+    A3 (line 4) on small.lbl: REFUSED
+      EAN-13 "5012345678901" (template line 4) has the wrong check digit
+    A4 (line 5) on small.lbl: SHORTENED
+      name is now "Org Dark Choc "Thins", Mint and Lime"
+    list 1 (shelf.lbl): 2 products
+    list 2 (small.lbl): 2 products
+    5 products checked, 1 shortened, 1 won't print cleanly
+
+    """
+  expect io.read_text("today/1.csv") == """
+    sku,name,price,ean
+    A1,Earl Grey Tea,2.49,0036000291452
+    A5,Basmati Rice,1.85,4006381333931
+
+    """
+  expect io.read_text("today/2.csv") == """
+    sku,name,price,ean
+    A2,Extra Mature West Country Cheddar,4.75,5012345678900
+    A4,"Org Dark Choc ""Thins"", Mint and Lime",2.10,5012345678900
+
+    """
+  expect io.read_text("today/refused.csv") == """
+    sku,cost,name,price,ean,supplier
+    A3,0.40,Oat Biscuits,0.95,5012345678901,Mill Lane
+
+    """
+}
+
+// Each of these templates refuses every product, and so shows its cells.
+test "check finds the columns that were kept, and not those that were omitted" {
+  stock_costs()
+  expect labels(plan_without_costs) == 1
+  Fs.files["kept.lbl"] = "L203,580,400\nM40,40 E\"\{name}|\{price}|\{ean}\"\n".bytes
+  expect labels("check today/2.csv kept.lbl") == 1
+  expect Stdout.out == """
+    A2 (line 2) on kept.lbl: REFUSED
+      EAN-13 "Extra Mature West Country Cheddar|4.75|5012345678900" (template line 2) needs exactly 13 digits
+    A4 (line 3) on kept.lbl: REFUSED
+      EAN-13 "Org Dark Choc "Thins", Mint and Lime|2.10|5012345678900" (template line 2) needs exactly 13 digits
+    2 products checked, 2 won't print cleanly
+
+    """
+
+  for (list, column) in [("1.csv", "cost"), ("2.csv", "supplier")] {
+    Fs.files["{column}.lbl"] = "L203,580,400\nM40,40 E\"\{{column}}\"\n".bytes
+    expect labels("check today/{list} {column}.lbl") == 2 and Stdout.out == ""
+    expect Log.lines[0].contains("no column named \"{column}\"")
+  }
+
+  Fs.files["all.lbl"] =
+    "L203,580,400\nM40,40 E\"\{cost}|\{name}|\{price}|\{ean}|\{supplier}\"\n".bytes
+  expect labels("check today/refused.csv all.lbl") == 1
+  expect Stdout.out == """
+    A3 (line 2) on all.lbl: REFUSED
+      EAN-13 "0.40|Oat Biscuits|0.95|5012345678901|Mill Lane" (template line 2) needs exactly 13 digits
+    1 product checked, 1 won't print cleanly
+
+    """
+}
+
+test "a column that can't be omitted stops plan, with or without --out" {
+  stock_costs()
+  (name, message) = each(
+    ("Cost", `the product list has no column named "Cost"`),
+    ("", `the product list has no column named ""`),
+    ("sku", `"sku" is the first column, which a product goes by`),
+    ("price", `shelf.lbl prints the column "price", so list 1 needs it`),
+    ("ean", `shelf.lbl prints the column "ean", so list 1 needs it`),
+  )
+
+  names_before = io.list_names(".")
+  expect labels("plan p.csv shelf.lbl --omit supplier --omit {name}{each(" --out today", "")}") == 2
+  expect Stdout.out == "" and Log.lines == ["labels: --omit: {message}"]
+  expect io.list_names(".") == names_before
+}
+
+test "the names for --omit are looked at after WORDS, and before FOLDER" {
+  stock_costs()
+  expect labels("plan p.csv shelf.lbl --omit Cost --shorten gone") == 2
+  expect Log.lines == ["labels: gone: no such file or folder"]
+  expect labels("plan p.csv shelf.lbl --out p.csv --omit {each("Cost", "sku", "price")}") == 2
+  expect Log.lines[0].starts_with("labels: --omit: ")
+}
+
+test "a name for --omit can hold a comma, and nothing is written without --out" {
+  stock_costs()
+  Fs.files["p.csv"] =
+    "sku,name,price,ean,\"cost, net\"\nB1,Basmati Rice,1.85,4006381333931,0.90\n".bytes
+  files_before = Fs.files
+  Env.arguments = ["plan", "p.csv", "shelf.lbl", "--omit", "cost, net"]
+  expect main() == 0 and Fs.files == files_before
+  expect Stdout.out
+    == "list 1 (shelf.lbl): 1 product\n1 product checked, 0 shortened, 0 won't print cleanly\n"
+}
+
+test "a template can print an omitted column only if it's given no product" {
+  Fs.files["sku.lbl"] = `L203,300,100 T"{sku}"`.bytes
+  expect labels("plan list sku.lbl shelf --omit name --out run") == 0
+  expect io.list_names("run") == ["1.csv"] and io.read_text("run/1.csv") == "sku\nA1\nB2\nC3\n"
+  expect labels("plan list shelf sku.lbl --omit name --out other") == 2 and not io.exists("other")
+}
+
+type Letter = a | b | c
+
+// The longest cells fit neither template, and the first product always fits the first.
+test "--omit changes nothing but those columns, and each numbered list still passes check" (
+  rows: List<[Digits; 3]>,
+  printed: [Letter; 2],
+  omitted: List<Letter>,
+) {
+  var list = "sku,a,b,c\nA0,1,2,3\n"
+  for row in rows {
+    list.add("A1,{"1".repeat(row[0])},{"2".repeat(row[1])},{"3".repeat(row[2])}\n")
+  }
+
+  Fs.files["list"] = list.bytes
+  Fs.files["1"] = "L254,100,100 S8 T\"\{{printed[0].name}}\"".bytes
+  Fs.files["2"] = "L254,300,100 S8 T\"\{{printed[1].name}}\"".bytes
+  exit_code = labels("plan list 1 2 --out whole")
+  whole_report = copy Stdout.out
+
+  code = labels("plan list 1 2 --out cut{omitted.map(letter => " --omit {letter.name}").join("")}")
+  if omitted.has(printed[0]) or omitted.has(printed[1]) and io.exists("whole/2.csv") {
+    expect code == 2 and Stdout.out == "" and not io.exists("cut")
+    return
+  }
+
+  expect code == exit_code and Stdout.out == whole_report
+  expect io.list_names("cut") == io.list_names("whole")
+  for name in io.list_names("whole") {
+    (whole, cut) = (io.read_text("whole/{name}"), io.read_text("cut/{name}"))
+    if name == "refused.csv" {
+      expect cut == whole
+      continue
+    }
+
+    kept = Letter.all.filter(letter => not omitted.has(letter))
+    expect cut
+      == whole.lines()
+        .map(line => {
+          cells = line.split(',').list()
+          "{cells[0]}{kept.map(letter => ",{cells[Int(letter) + 1]}").join("")}\n"
+        })
+        .join("")
+    expect labels("check cut/{name} {name.trim_suffix(".csv")}") == 0
+  }
+}
+
+test "plan's help gives --omit" {
+  expect labels("plan --help") == 0 and Stdout.out.contains("--omit COLUMN")
+}
