@@ -300,6 +300,26 @@ fn run_plan(products_file: cli.File, templates: [cli.File], planning: Planning) 
       and any load_products(_) returned list { columns == list.columns }
   }
 
+  // The lists lose just the columns that were named, and none that they need in order to print.
+  claim before lists.save(_, placements, columns, omitted, _) {
+    omit.are_positions_of(omitted, planning.omit, columns)
+      and any plan.place_all(_, forms, _) returned planned {
+        planned == placements and omit.keeps_what_prints(omitted, forms, placements)
+      }
+  }
+
+  // No second column of the same name can carry the costs out.
+  claim before lists.save(_, _, columns, omitted, _) {
+    every column, name in columns { omitted.has(column) == planning.omit.has(name) }
+  }
+
+  // A name that's wrong stops the run, even if nothing is to be saved.
+  claim if succeeds {
+    any load_products(_) returned list {
+      omit.columns_named(planning.omit, list.columns) returned _
+    }
+  }
+
   claim before report_plan(placements, _, forms, files) {
     files == templates and plan.place_all(_, forms, _) returned placements
   }

@@ -12,8 +12,17 @@ pub fn BadName.description(self) -> Text {
   }
 }
 
+// Each position is that of the column with the name, and none is the first column's.
+pub spec fn are_positions_of(omitted: [Size], names: [Text], columns: [Text]) -> Bool {
+  omitted.size == names.size
+    and every at, column in omitted { 0 < column < columns.size and columns[column] == names[at] }
+}
+
 // Returns each name's position among the columns. It fails for the first name that's wrong.
 pub fn columns_named(names: [Text], columns: [Text]) -> List<Size> {
+  claim if succeeds { are_positions_of(result, names, columns) }
+  claim fails == any name in names { name == "" or not columns.has(name) or columns[0] == name }
+
   var omitted = List<Size>()
   for name in names {
     column = form.column_named(name, columns) else fail BadName.no_column(name)
@@ -27,8 +36,21 @@ pub fn columns_named(names: [Text], columns: [Text]) -> List<Size> {
 // This template's list couldn't be printed without this column.
 pub data Needed { column: Size, template: Size }
 
+// No placeholder of a product's template stands for an omitted column.
+pub spec fn keeps_what_prints(omitted: [Size], forms: [Form], placements: [Placement]) -> Bool {
+  every placement in placements {
+    if placement.template() is some(at) and at < forms.size {
+      every slot in forms[at].slots {
+        every column in omitted { not slot.pieces.has(:column(column)) }
+      }
+    }
+  }
+}
+
 // A template that's given no product has no list, so it needs no column.
 pub fn first_needed(omitted: [Size], forms: [Form], placements: [Placement]) -> Needed? {
+  claim (result is none) == keeps_what_prints(omitted, forms, placements)
+
   for column in omitted {
     for template, form in forms {
       if form.prints(column) and placements.any(placement => placement.template() == template) {

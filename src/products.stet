@@ -16,6 +16,7 @@ pub spec fn ProductList.has_rows_of(self, text: [u8]) -> Bool {
 // Every product has a cell for each column, or this fails.
 pub fn parse(text: Str) -> ProductList {
   claim if succeeds { result.has_rows_of(text) }
+  claim if succeeds { csv.are_nonempty_names_unique(result.columns) }
   claim if succeeds {
     every product in result.products { product.cells.size == result.columns.size }
   }
