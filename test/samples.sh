@@ -53,6 +53,17 @@ test "$(tail -n 1 out)" = "300,000 products checked, 100,000 shortened, 50,000 w
 test "$("$PROGRAM" check long/1.csv shelf.lbl)" = "250,000 products checked, 0 won't print cleanly"
 test "$(grep -c '^100590,' long/refused.csv)" = 50000
 
+# With two columns added and then omitted, the report and the numbered list are as they were.
+awk 'NR == 1 { sub(",", ",cost,"); print $0 ",supplier"; next }
+  { sub(",", ",0.40,"); print $0 ",\"Leaf, Bud & Co\"" }' long.csv > costs.csv
+code=0
+"$PROGRAM" plan costs.csv shelf.lbl --shorten words.csv --out shop --omit cost --omit supplier \
+  > shop.out || code=$?
+test "$code" = 1
+cmp out shop.out
+cmp long/1.csv shop/1.csv
+grep -e '^sku,' -e '^100590,' costs.csv | cmp - shop/refused.csv
+
 awk 'BEGIN {
   print "L300,9999,9999"
   for (i = 0; i < 100000; i++) printf "R%d J%d,%d T\"a\"\n", i % 4 * 90, i % 97, i % 89
