@@ -49,7 +49,7 @@ data Selection {
 data Planning {
   shorten: cli.File?,  // a CSV of column,long,short, for products that fit no template
   out: cli.File?,      // a new folder, for each template's list and the list of refused products
-  omit: List<Text>,    // a column to leave out of the numbered lists, which can be given again
+  omit: List<Text>,    // a column to leave out of the numbered lists
 }
 
 Command is cli.Cli
