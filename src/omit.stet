@@ -12,10 +12,11 @@ pub fn BadName.description(self) -> Text {
   }
 }
 
-// Each position is that of the column with the name, and none is the first column's.
+// Each position is that of the column with the name. None is the first column, or has no name.
 pub spec fn are_positions_of(omitted: [Size], names: [Text], columns: [Text]) -> Bool {
-  omitted.size == names.size
-    and every at, column in omitted { 0 < column < columns.size and columns[column] == names[at] }
+  omitted.size == names.size and every at, column in omitted {
+    0 < column < columns.size and columns[column] == names[at] and names[at] != ""
+  }
 }
 
 // Returns each name's position among the columns. It fails for the first name that's wrong.
