@@ -51,3 +51,55 @@ Each was seen, and is allowed by the rules as they stand. The worst is first.
    and on a 40 mm label a Code 128 of 13 digits crosses the edge where one of 14 fits.
 
 NOTES.md's open question, on omitting a column that's printed, is still open. The program does as it says.
+
+## 2027-01-06, again, at 5bee9bc
+**Two small bugs were found.** Neither changes a verdict, an exit code or a list.
+
+### Bugs
+1. **A tall label's preview is too narrow, and cuts text that should fit.** Save
+   `L203,250,2800 M30,20 S10 T"£{price}"` as strip.lbl, and run
+   `preview samples/products.csv strip.lbl --only 100412`.
+   - *Right:* `£1249.00` is shown whole. NOTES.md says that a preview is about 60 columns wide, and is
+     stretched up to twice as far before any text ends in `…`. It makes no exception for tall labels.
+   - *Seen:* the preview is 11 columns wide, and shows `£1249.…`. With `L203,250,250`, which is just as
+     wide, it has 50 columns and the whole price. A 100 x 150 mm label (`L203,1000,1500`) gets 40 columns,
+     and at `S6` it's stretched to 80 and cuts the price in the same way.
+2. **The next run doesn't always remove a killed run's hidden folder.** Start
+   `plan samples/products.csv samples/shelf.lbl --out today`, send it SIGINT the moment that `today`
+   appears, and run it again.
+   - *Right:* `.partial-tree-of-today` is gone. README.md says "The next run with that FOLDER removes it."
+   - *Seen:* the second run rightly stops with 2, since `today` exists, but the hidden folder stays. It
+     holds only a lock file. A run does remove it once `today` has been moved away.
+
+### What was tried, on the built program
+- What previews show, and the reasons for a refusal: 32,000 generated labels against a separate model,
+  with only the font's widths shared. Sides ran from 1 mm to 1 m, with every rotation and alignment.
+  Every reason, with its count of dots or least size, was right. `!` was on just the crossed sides, and
+  `#` on just the labels with a clash. Where nothing clashed, the letters were the right ones, in order.
+- Pipes whose writer or reader stalls for 130 s, named pipes, closed or full output, and a product list
+  that's replaced during each of 200 runs. 90 runs of `plan` sent SIGINT, SIGTERM or SIGHUP at various
+  moments left FOLDER whole or absent.
+- Someone's own file, link or folder already named `.partial-tree-of-NAME`. Nothing of theirs was lost.
+- Odd paths (`-`, empty, `a/`, `a/../c`, not UTF-8), a strict umask, and the program run through a link
+  or without main.foreign. Lists in Latin-1 or UTF-16, or with semicolons, stop with 2.
+- Planning `1.csv` and `refused.csv` again, into a folder inside their own, and one template given twice.
+- 3,000 templates in one run (0.1 s), and a 1.1 GB file that's no template, given to `compare`.
+
+### For the owner to decide
+Each was seen, and is allowed by the rules as they stand. The worst is first. The nine above still stand.
+1. **`plan` can hide a wrong barcode by choosing a template that doesn't print it.** With
+   `plan samples/products.csv samples/shelf.lbl samples/bin.lbl`, 100590, whose EAN has the wrong check
+   digit, goes to bin.lbl, which has no EAN or price. It isn't named, and the run exits with 0. Should a
+   product be named when it's moved for a bad barcode?
+2. **`T"{{name}}"` passes, and checks no name.** That's how many other tools write a placeholder. Here
+   every label reads `{name}}`, as FORMAT.md says, and `check` exits with 0. Should a template with no
+   placeholder get a warning?
+3. **A template that's cut between commands is taken as whole.** Without its last line, samples/bin.lbl
+   passes all six samples, though the whole one refuses BULK-00731. The format has no mark for its end.
+   Should the report say how many fields each template has?
+4. **An export of empty rows can look like a clean run.** `sku,name` and then two lines of `,` passes as
+   "2 products" on a template with only text. Should a row with no name stop the run?
+5. **One product can be listed twice, at two prices.** With 100245 at both 2.49 and 2.99, `plan` lists
+   both and exits with 0. Should a repeated name whose cells differ get a warning?
+6. **A template with a byte order mark stops with "line 1: there's no such command",** though that line
+   looks right in an editor, and a product list may have the mark. Should the message name it?
