@@ -1,8 +1,5 @@
 # Notes
 
-## Open question
-- What should `--omit` do with a column that a template prints, such as `price`? The ticket asks for the list without it, but that list couldn't be printed, which breaks rule 10. For now `plan` stops with 2, and names the column and the template. It does so only if that template is given a product, since no other gets a list. It stops without `--out` too, so that a trial run tells what the real one will do.
-
 ## Rules that must always hold
 1. Every box has the same position and rotation, in whole printer dots, as the old reader gives it.
 2. A setting lasts until it's changed.
@@ -41,6 +38,7 @@
 - A row of WORDS stops `plan` if its column is missing or is in a barcode, or if `short` is empty or has more characters than `long`. Characters are Unicode code points. An empty column name picks no column, as in a template.
 - `--omit` leaves a column out of every numbered list's header and rows, and the others keep their order. Naming a column twice is the same as naming it once.
 - A name for `--omit` that's empty, that the product list lacks, or that's the first column's, stops `plan` with 2, even without `--out`.
+- Omitting a column stops `plan` with 2 if a template that's given a product prints it, with or without `--out`. The message names the column and the template.
 - `plan` looks at the list, the templates, WORDS, the names for `--omit` as given, whether a list needs one of those columns, and FOLDER, in that order. It names the first that's wrong.
 - FOLDER mustn't exist, even as an empty folder, a file or a link. The folder above it has to, or `plan` exits with 4.
 - FOLDER appears with all of its lists or not at all, before the report is printed. If it can't be written, there's no report.
