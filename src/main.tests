@@ -802,3 +802,36 @@ test "--omit changes nothing but those columns, and each numbered list still pas
 test "plan's help gives --omit" {
   expect labels("plan --help") == 0 and Stdout.out.contains("--omit COLUMN")
 }
+
+const wide_name = "L203,580,400 M30,20 T\"\{name}\"\n"
+
+test "two ditto marks stop the run, and don't make one product of two" {
+  Fs.files["t.lbl"] = wide_name.bytes
+  Fs.files["p.csv"] = """
+    sku,name,note,cost
+    A,Tea,",0.40
+    B,Extra Mature West Country Cheddar Cheese,",2.10
+
+    """.bytes
+  command = each("check p.csv t.lbl", "preview p.csv t.lbl", "plan p.csv t.lbl --omit cost --out x")
+  expect labels(command) == 2 and Stdout.out == "" and not io.exists("x")
+  expect Log.lines == ["labels: p.csv: line 2: a cell has a line break"]
+}
+
+test "the first row with a line break is named, even if its column is omitted" {
+  Fs.files["t.lbl"] = wide_name.bytes
+  Fs.files["p.csv"] = concat([
+    "sku,name,cost,note\r\nA,\"Tea, \"\"Best\"\"\",0.40,\r\n\r\n",
+    "B,Jam,0.90,\"keep\r\ncool\"\r\nC,Rice,0.70,\"top\r\nshelf\"\r\n",
+  ])
+  expect labels("plan p.csv t.lbl --omit note --out today") == 2
+  expect Stdout.out == "" and not io.exists("today")
+  expect Log.lines == ["labels: p.csv: line 4: a cell has a line break"]
+}
+
+test "a line break in WORDS stops plan" {
+  Fs.files["w.csv"] = "column,long,short\nname,Tea,T\nname,Extra,\"E{each("\n", "\r")}x\"\n".bytes
+  expect labels("plan list shelf --shorten w.csv --out today") == 2
+  expect Stdout.out == "" and not io.exists("today")
+  expect Log.lines == ["labels: w.csv: line 3: a cell has a line break"]
+}
