@@ -835,3 +835,76 @@ test "a line break in WORDS stops plan" {
   expect Stdout.out == "" and not io.exists("today")
   expect Log.lines == ["labels: w.csv: line 3: a cell has a line break"]
 }
+
+// A cell as it's typed. All but the first three have a quote that may pair with another line's.
+table Typed | text: Str {
+  word      | "a"
+  empty     | ""
+  quoted    | `"a,""b"`
+  ditto     | `"`
+  opening   | `"a`
+  closing   | `a"`
+}
+
+// A line is blank if it has no cells. Every product is refused, and so is named with its line.
+test "in a list that's accepted, each line after the header that isn't blank is a product" (
+  header: Typed,
+  lines: [[Typed; 2]?; 4],
+) {
+  end = each("\n", "\r\n")
+  var list = "sku,{header.text}{end}", expected = List<Text>()
+  for at, line in lines {
+    if line is some(cells) {
+      list.add("{cells[0].text},{cells[1].text}")
+      expected.push("(line {at + 2}) on off.lbl: REFUSED")
+    }
+
+    list.add(end)
+  }
+
+  Fs.files["list"] = list.bytes
+  Fs.files["off.lbl"] = `L203,300,100 M-50,0 T"a"`.bytes
+  is_plain = (lines.filter_map(line => line).flat_map(cells => copy cells[..]) + [header]).all(
+    cell => cell is :word | :empty | :quoted
+  )
+  expect labels("check list off.lbl") == if is_plain and not expected.is_empty() { 1 } else { 2 }
+  if not is_plain { return }
+  named = Stdout.out.lines().filter(line => line.ends_with("REFUSED"))
+  expect named.size == expected.size
+  for at, line in named { expect line.ends_with(expected[at]) }
+}
+
+table Break | text: Str {
+  lf        | "\"a\nb\""
+  crlf      | "\"\r\n\""
+  cr        | "\"a\r\""
+  bare_cr   | "a\rb"
+  dittos    | "\",1\nB,\""
+  ragged    | "\"\n\",1"
+  stray     | "\"a\nb\"c"
+  two_kinds | "\"a\nb\",c\rd"
+}
+
+type BlankLines = Int where 0 <= it <= 2
+
+// The first row is the header. A row may have other mistakes too, and so may later ones.
+test "any line break in any cell stops the run, with the line on which its row starts" (
+  rows: [(BlankLines, [Break?; 2]); 3],
+) {
+  var list = each("", "\u{feff}"), first: Int? = none
+  for at, (blank_lines, cells) in rows {
+    list.add("\r\n".repeat(blank_lines))
+    if first is none and cells.any(cell => cell is not none) { first = list.count("\n") + 1 }
+    list.add("{cells[0]?.text else "a{at}"},{cells[1]?.text else "b"}\n")
+  }
+
+  Fs.files["list"] = list.bytes
+  Fs.files["a.lbl"] = `L203,300,100 T"a"`.bytes
+  line = first else {
+    expect labels("check list a.lbl") == 0
+    return
+  }
+
+  expect labels("check list a.lbl") == 2 and Stdout.out == ""
+  expect Log.lines[0].starts_with("labels: list: line {line}: a cell has a line break")
+}

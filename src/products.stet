@@ -13,9 +13,20 @@ pub spec fn ProductList.has_rows_of(self, text: [u8]) -> Bool {
   csv.has_same_cells([@columns] + @products.map(product => product.cells), rows)
 }
 
+spec fn is_on_one_line(row: [Text]) -> Bool {
+  every cell in row { not cell.has('\n') and not cell.has('\r') }
+}
+
 // Every product has a cell for each column, or this fails.
 pub fn parse(text: Str) -> ProductList {
   claim if succeeds { result.has_rows_of(text) }
+
+  // No row can have swallowed the line after it.
+  claim if succeeds {
+    is_on_one_line(result.columns)
+      and every product in result.products { is_on_one_line(product.cells) }
+  }
+
   claim if succeeds { csv.are_nonempty_names_unique(result.columns) }
   claim if succeeds {
     every product in result.products { product.cells.size == result.columns.size }
