@@ -15,6 +15,7 @@
 12. `plan` never changes a file that was already there.
 13. Every cell that `plan` writes is exactly what it would be without `--omit`, under its own column's name.
 14. `refused.csv` is the same with or without `--omit`.
+15. In a list that's accepted, every line after the header that isn't blank is one product.
 
 ## Other rules
 - A barcode's margin is 10 narrow bars at each end for Code 128. For EAN-13 it's 11 before and 7 after.
@@ -22,7 +23,7 @@
 - Fields that only touch each other, a margin or the edge are fine.
 - Text takes up a rectangle as high as its type size. Each character's width is rounded up to whole dots.
 - Spaces at either end of text move it, but can't be clipped or hit anything. Blank text prints nothing and is fine.
-- A character that isn't in the font refuses the label. That includes tabs, line breaks and separate combining accents.
+- A character that isn't in the font refuses the label. That includes tabs and separate combining accents.
 - An empty barcode refuses the label.
 - An EAN-13 needs all 13 digits and the right check digit. Twelve aren't completed, since a spreadsheet may have dropped a leading zero.
 - Code 128 holds printable ASCII.
@@ -31,6 +32,7 @@
 - A centered field of odd length has its extra dot after the cursor.
 - A list with no products, or a template with no fields, stops `check`, `preview` and `plan` before they print anything. A field whose text is blank counts as a field.
 - Column names match exactly, and cells aren't trimmed. A placeholder with no column, two columns with the same name, a stray quote, or a row with too few or too many cells, stops the run before it prints anything.
+- A line break in a cell is named before any other mistake in its row, but after one in an earlier row. A CR with no LF after it counts as one, even outside quotes. A quote that's never closed is named as that.
 - A preview is about 60 columns wide, and is stretched up to twice as far either way to fit small or turned text. Text that still doesn't fit ends in `…`. A field that's too thin for a row or a column gets an extra one, so small print isn't to scale.
 - A preview of clipped text shows the characters whose middles are on the label.
 - `plan` gives each product to the first template on which it's clean as given. Only one that fits none is shortened, a row of WORDS at a time, until a template takes it. Changed cells are then put back, left to right, wherever it stays clean on that template. If nothing fits, it's refused as given.

@@ -25,8 +25,7 @@ test "every cell reads back exactly, in the header too" (
   rows = cells.map(cell => List.filled(width, cell_of(cell)))
   placements =
     rows.map(row => Placement { given: Product { line: 2, cells: row }, outcome: :refused })
-  list = products.parse(text_of_list(none, placements, columns, omitted: []))
-  expect list.columns == columns and list.products.map(product => product.cells) == rows
+  expect csv.rows(text_of_list(none, placements, columns, omitted: []), ',') == [columns] + rows
 }
 
 data Column { cell: List<Awkward>, is_omitted: Bool }
@@ -50,8 +49,7 @@ test "the columns that aren't omitted keep their order, and their cells" (
   }
 
   placement = Placement { given: Product { line: 2, cells }, outcome: :as_given(0) }
-  list = products.parse(text_of_list(0, [placement], columns, omitted))
-  expect list.columns == kept_columns and list.products.map(product => product.cells) == [kept_row]
+  expect csv.rows(text_of_list(0, [placement], columns, omitted), ',') == [kept_columns, kept_row]
 }
 
 // A program that saves two lists in run/, with its argument as the product in each.

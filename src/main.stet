@@ -5,6 +5,7 @@
 //
 // Reads the files that the command line names, prints the answers and chooses the exit code.
 import cli
+import csv
 import file_trees
 import io
 import printf
@@ -93,7 +94,12 @@ fn bad_file(file: cli.File, why: Str) -> Stopped {
 fn load_table(file: cli.File) -> ProductList {
   bytes = read_file(file)
   text = bytes.utf8() else fail bad_file(file, "it isn't UTF-8")
-  products.parse(text) catch e { fail bad_file(file, "{e}") }
+  products.parse(text) catch e {
+    fail bad_file(file, match e {
+      products.LineBreak(found) => found.description()
+      csv.ParseError(mistake) => "{mistake}"
+    })
+  }
 }
 
 fn load_products(file: cli.File) -> ProductList {

@@ -117,10 +117,12 @@ test "a bad file stops check and plan before they print anything" {
   expect Log.lines[0].starts_with("labels: {message}")
 }
 
-test "a product's text can't control the terminal or forge a line" {
-  Fs.files["list"] = "sku,name\n\x1b[2J,\"a\nb\"\n".bytes
-  Env.arguments = ["check", "list", "shelf"]
-  expect main() == 1 and not Stdout.out.has(0x1b) and Stdout.out.lines().size == 3
+test "a product's text or a template's name can't control the terminal or forge a line" {
+  Fs.files["list"] = "sku,name\n\x1b[2J,a\x0bb\n".bytes
+  Fs.files["a\nb"] = shelf.bytes
+  Env.arguments = ["check", "list", "a\nb"]
+  expect main() == 1 and Stdout.out.lines().size == 3
+  expect not Stdout.out.has(0x1b) and not Stdout.out.has(0x0b)
 }
 
 test "preview draws every label, refused or not" {
@@ -907,4 +909,12 @@ test "any line break in any cell stops the run, with the line on which its row s
 
   expect labels("check list a.lbl") == 2 and Stdout.out == ""
   expect Log.lines[0].starts_with("labels: list: line {line}: a cell has a line break")
+}
+
+test "a list whose lines end in CR alone is told how they have to end" {
+  Fs.files["list"] = "sku,name\rA1,Tea\r".bytes
+  expect labels("check list shelf") == 2
+  expect Log.lines == [
+    "labels: list: line 1: a cell has a line break (a CR isn't followed by an LF, and a line has to end in LF or CRLF)",
+  ]
 }

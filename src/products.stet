@@ -6,6 +6,18 @@ pub data Product { line: Int, cells: List<Text> }
 
 pub data ProductList { columns: List<Text>, products: List<Product> }
 
+// `line` is where the row starts.
+pub data LineBreak { line: Int, is_lone_cr: Bool = false }
+
+pub fn LineBreak.description(self) -> Text {
+  "line {@line}: a cell has a line break"
+    + if @is_lone_cr {
+      " (a CR isn't followed by an LF, and a line has to end in LF or CRLF)"
+    } else {
+      ""
+    }
+}
+
 // The first row names the columns, and every other row is a product, in order.
 pub spec fn ProductList.has_rows_of(self, text: [u8]) -> Bool {
   rows = csv.table_of(csv.without_bom(text, true), ',')
@@ -32,24 +44,49 @@ pub fn parse(text: Str) -> ProductList {
     every product in result.products { product.cells.size == result.columns.size }
   }
 
-  var rows = csv.named_reader(text, ','), products = List<Product>()
+  // The header is first read as any row is, so that a line break is named before other mistakes.
+  var rows = csv.reader(text, ','), products = List<Product>()
+  _ = next_row(edit rows)
+  columns = csv.named_reader(text, ',').names
+
   spec whole = csv.table_of(csv.without_bom(text, true), ',')
-  while rows.next() {
+  while next_row(edit rows) {
     invariant if whole.is_empty() {
       products.is_empty() and rows.remaining() == ""
     } else {
       products.size < whole.size
         and whole[products.size + 1..] == csv.table_of(rows.remaining(), ',')
         and csv.has_same_cells(
-          [rows.names] + products.map(product => product.cells),
+          [columns] + products.map(product => product.cells),
           whole[..products.size + 1],
         )
+    }
+
+    if rows.row.size != columns.size {
+      fail csv.ParseError { line: rows.line, kind: :wrong_cell_count }
     }
 
     products.push(Product { line: rows.line, cells: rows.row })
   }
 
-  ProductList { columns: rows.names, products }
+  ProductList { columns, products }
+}
+
+// CSV lets a cell span lines, but that can't be told from two ditto marks, which hide a product.
+fn next_row(edit rows: csv.Reader) -> Bool {
+  has_row = rows.next() catch e {
+    if e.kind is :bare_cr { fail LineBreak { line: rows.line, is_lone_cr: true } }
+
+    // A mistake can be below the row's first line only if a cell has run on.
+    if e.line > rows.line { fail LineBreak { line: rows.line } }
+    fail e
+  }
+
+  if has_row and rows.row.any(cell => cell.has('\n') or cell.has('\r')) {
+    fail LineBreak { line: rows.line }
+  }
+
+  has_row
 }
 
 pub fn Product.name(self) -> Str { @cells[0] }
@@ -71,7 +108,11 @@ test "a blank line isn't a product, but a row of empty cells is" {
   expect parse("sku,name\n\n,\n").products == [Product { line: 3, cells: ["", ""] }]
 }
 
-test "a product's line is the file's, even after a cell that spans lines" {
-  list = parse("sku,name\nA1,\"two\nlines\"\nB2,Tea\n")
-  expect list.products.map(product => product.line) == [2, 4]
+expect parse("sku,name\nA1,\"two\nlines\"\nB2,Tea\n") fails LineBreak { line: 2, is_lone_cr: false }
+expect parse("sku,name\rA1,Tea\r") fails LineBreak { line: 1, is_lone_cr: true }
+
+test "a stray quote or a repeated column isn't called a line break" {
+  expect parse("sku,name\nA1,\"\nB2,Tea\n") fails csv.ParseError { line: 2, kind: :unclosed_quote }
+  expect parse("sku,name\nA1,12\"\nB2,6\"\n") fails csv.ParseError { line: 2, kind: :bare_quote }
+  expect parse("\nsku,sku\n") fails csv.ParseError { line: 2, kind: :duplicate_column }
 }
