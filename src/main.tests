@@ -918,3 +918,80 @@ test "a list whose lines end in CR alone is told how they have to end" {
     "labels: list: line 1: a cell has a line break (a CR isn't followed by an LF, and a line has to end in LF or CRLF)",
   ]
 }
+
+// Adds shelf.lbl, and plain.lbl with smaller type and no barcode.
+fn stock_plain_fallback() {
+  price = "M555,100 Ar S22 T\"£\{price}\"\n"
+  Fs.files["shelf.lbl"] =
+    "L203,580,400\nM25,15 S11 T\"\{name}\"\n{price}M40,215 Al H110 E\"\{ean}\"\n".bytes
+  Fs.files["plain.lbl"] = "L203,580,400\nM25,15 S9 T\"\{name}\"\n{price}".bytes
+}
+
+test "plan names a product that it moves past a bad barcode, and still exits with 0" {
+  stock_plain_fallback()
+  Fs.files["p.csv"] = """
+    sku,name,price,ean
+    A1,Earl Grey Tea,2.49,5012345678900
+    A2,Oat Biscuits,0.95,5012345678901
+    A3,Extra Mature West Country Cheddar,4.75,5012345678900
+    A4,Loose Carrots,0.60,
+
+    """.bytes
+  expect labels("plan p.csv shelf.lbl plain.lbl{each("", " --out today")}") == 0
+  expect Stdout.out == """
+    A2 (line 3) on shelf.lbl: BAD BARCODE
+      EAN-13 "5012345678901" (template line 4) has the wrong check digit
+    A4 (line 5) on shelf.lbl: BAD BARCODE
+      EAN-13 "" (template line 4) has nothing to encode
+    list 1 (shelf.lbl): 1 product
+    list 2 (plain.lbl): 3 products
+    4 products checked, 0 shortened, 0 won't print cleanly
+
+    """
+}
+
+test "bad barcodes come in the templates' order, before SHORTENED, and not for a refused product" {
+  stock_plain_fallback()
+  Fs.files["both.lbl"] = """
+    L203,580,400
+    M25,15 S11 T"\{name}"
+    M40,80 H80 C"\{sku}"
+    M40,215 H110 E"\{ean}"
+
+    """.bytes
+  Fs.files["p.csv"] = """
+    sku,name,price,ean
+    É1,"Organic Dark Chocolate Thins, Mint and Lime",2.10,36000291452
+    BULK-0000000000000000731,Extra Mature West Country Cheddar,4.75,5012345678900
+    B3,Traditional Stove Top Espresso Maker and Jug,124.00,5012345678901
+    B4,Basmati Rice,1.85,4006381333931
+    É5,Oat Biscuits,0.95,5012345678900
+
+    """.bytes
+  Fs.files["w.csv"] = "column,long,short\nname,Organic,Org\nname,Chocolate,Choc\n".bytes
+  expect labels("plan p.csv both.lbl shelf.lbl plain.lbl --shorten w.csv") == 1
+  expect Stdout.out == """
+    É1 (line 2) on both.lbl: BAD BARCODE
+      Code 128 "É1" (template line 3) can hold only printable ASCII
+      EAN-13 "36000291452" (template line 4) needs exactly 13 digits
+    É1 (line 2) on shelf.lbl: BAD BARCODE
+      EAN-13 "36000291452" (template line 4) needs exactly 13 digits
+    É1 (line 2) on plain.lbl: SHORTENED
+      name is now "Org Dark Choc Thins, Mint and Lime"
+    B3 (line 4) on both.lbl: REFUSED
+      EAN-13 "5012345678901" (template line 4) has the wrong check digit
+      text "Traditional Stove Top Espresso Maker and Jug" (template line 2) crosses the right edge by 226 dots
+    B3 (line 4) on shelf.lbl: REFUSED
+      EAN-13 "5012345678901" (template line 4) has the wrong check digit
+      text "Traditional Stove Top Espresso Maker and Jug" (template line 2) crosses the right edge by 226 dots
+    B3 (line 4) on plain.lbl: REFUSED
+      text "Traditional Stove Top Espresso Maker and Jug" (template line 2) crosses the right edge by 88 dots
+    É5 (line 6) on both.lbl: BAD BARCODE
+      Code 128 "É5" (template line 3) can hold only printable ASCII
+    list 1 (both.lbl): 1 product
+    list 2 (shelf.lbl): 1 product
+    list 3 (plain.lbl): 2 products
+    5 products checked, 1 shortened, 1 won't print cleanly
+
+    """
+}
