@@ -22,7 +22,7 @@ import ./reader
 import ./report
 import ./syntax
 import ./template { Mistake }
-import ./verdict { Verdict, is_clean }
+import ./verdict { Verdict, has_bad_barcode, is_clean }
 import ./words { Word }
 
 // Files are only ever written into a new folder, which doesn't take the place of anything.
@@ -380,6 +380,14 @@ fn save_lists(
   }
 }
 
+// The line that says that this product has a bad barcode on this template was printed.
+spec fn was_warned_of(product: Product, template: cli.File) -> Bool {
+  name = product.cells.first() else ""
+  any print(line) returned _ {
+    line == "{name} (line {product.line}) on {template}: BAD BARCODE"
+  }
+}
+
 fn report_plan(
   placements: [Placement],
   columns: [Text],
@@ -401,6 +409,17 @@ fn report_plan(
     if placement.outcome is :shortened(at, product) {
       at < templates.size
         and print_shortened(placement.given, product, columns, templates[at]) called
+    }
+  }
+
+  // No product is moved past a barcode that can't hold its content without being named.
+  claim every placement in placements {
+    every at, form in forms {
+      if placement.template() is some(chosen)
+          and at < chosen
+          and has_bad_barcode(form, placement.given) {
+        was_warned_of(placement.given, templates[at])
+      }
     }
   }
 

@@ -995,3 +995,58 @@ test "bad barcodes come in the templates' order, before SHORTENED, and not for a
 
     """
 }
+
+// Whether each refuses a label, and why if it's a barcode that can't hold its content.
+table Drawn      | field: Str         | is_clean: Bool | reason: Str {
+  good_text      | `T"a"`             | true           | ""
+  good_ean       | `E"5012345678900"` | true           | ""
+  not_in_font    | `T"Ł"`             | false          | ""
+  long_barcode   | `J700,0 C"A"`      | false          | ""
+  narrow_barcode | `W1 C"A"`          | false          | ""
+  wrong_digit    | `E"5012345678901"` | false          | "has the wrong check digit"
+  short_ean      | `E"{sku}"`         | false          | "needs exactly 13 digits"
+  empty_code     | `C""`              | false          | "has nothing to encode"
+  accented_code  | `C"É"`             | false          | "can hold only printable ASCII"
+}
+
+// A plain template is put among the others, so the product always gets one. Every template prints
+// the name, which isn't in the font until it's shortened if it's "Ł".
+test "a product's report has each bad barcode of the templates before its own, and no other" (
+  drawn: [[Drawn; 2]; 3],
+) {
+  var layouts = drawn.map(fields => fields)
+  layouts.insert(each(0..=3), [:good_text, :good_text])
+  var command = "plan list --shorten words"
+  for at, fields in layouts {
+    Fs.files["{at}"] = concat([
+      "L203,580,400 T\"\{name}\"",
+      "\nM50,60 W2 {fields[0].field}",
+      "\nM50,200 W2 {fields[1].field}",
+    ])
+    command.add(" {at}")
+  }
+
+  name = each("L", "Ł")
+  Fs.files["list"] = "sku,name\nA1,{name}\n".bytes
+  Fs.files["words"] = "column,long,short\nname,Ł,L\n".bytes
+  expect labels(command) == 0
+
+  // Each line of the report ends with its line of this.
+  var endings = List<Text>()
+  for at, fields in layouts {
+    if fields.all(field => field.is_clean) {
+      if name == "Ł" { endings.extend(["on {at}: SHORTENED", `name is now "L"`]) }
+      break
+    }
+
+    if fields.all(field => field.reason == "") { continue }
+    endings.push("A1 (line 2) on {at}: BAD BARCODE")
+    for row, field in fields {
+      if field.reason != "" { endings.push("(template line {row + 2}) {field.reason}") }
+    }
+  }
+
+  lines = Stdout.out.lines()
+  expect lines.find_where(line => line.starts_with("list 1 ")) == endings.size
+  for at, ending in endings { expect lines[at].ends_with(ending) }
+}

@@ -34,6 +34,11 @@ pub spec fn is_clean(form: Form, product: Product) -> Bool {
     }
 }
 
+// One of the form's barcodes can't hold what this product puts in it.
+pub spec fn has_bad_barcode(form: Form, product: Product) -> Bool {
+  any slot in form.slots { slot.box.kind is not :text and not can_draw(slot, product) }
+}
+
 spec fn can_draw(slot: Slot, product: Product) -> Bool {
   dots.can_draw(slot.box, text_of(slot.pieces, product))
 }
