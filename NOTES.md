@@ -16,6 +16,7 @@
 13. Every cell that `plan` writes is exactly what it would be without `--omit`, under its own column's name.
 14. `refused.csv` is the same with or without `--omit`.
 15. In a list that's accepted, every line after the header that isn't blank is one product.
+16. `plan` never moves a product past a barcode that can't hold its content without naming it.
 
 ## Other rules
 - A barcode's margin is 10 narrow bars at each end for Code 128. For EAN-13 it's 11 before and 7 after.
@@ -36,6 +37,7 @@
 - A preview is about 60 columns wide, and is stretched up to twice as far either way to fit small or turned text. Text that still doesn't fit ends in `…`. A field that's too thin for a row or a column gets an extra one, so small print isn't to scale.
 - A preview of clipped text shows the characters whose middles are on the label.
 - `plan` gives each product to the first template on which it's clean as given. Only one that fits none is shortened, a row of WORDS at a time, until a template takes it. Changed cells are then put back, left to right, wherever it stays clean on that template. If nothing fits, it's refused as given.
+- A product's `BAD BARCODE` blocks come at its place in the report, in the templates' order, before its `SHORTENED` line. Each gives its barcodes in the template's order. A refused product has none.
 - A row of WORDS replaces `long` where it has a space or the cell's end on both sides, as the cell was before that row. Two matches may share the space between them.
 - A row of WORDS stops `plan` if its column is missing or is in a barcode, or if `short` is empty or has more characters than `long`. Characters are Unicode code points. An empty column name picks no column, as in a template.
 - `--omit` leaves a column out of every numbered list's header and rows, and the others keep their order. Naming a column twice is the same as naming it once.

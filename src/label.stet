@@ -4,7 +4,7 @@ import ./barcode { Symbol, Unencodable }
 import ./commands { BarWidth, Dpi, Kind, Rotation }
 import ./dots
 import ./font { MissingGlyph }
-import ./form { Form, text_of }
+import ./form { Form, Slot, text_of }
 import ./geometry { Rect }
 import ./products { Product }
 import ./template { FieldBox, Length }
@@ -120,6 +120,13 @@ pub fn Label.new(form: Form, product: Product) -> Label {
     marks,
     unprintable,
   }
+}
+
+pub fn can_place(slot: Slot, product: Product) -> Bool {
+  claim result == dots.can_draw(slot.box, text_of(slot.pieces, product))
+
+  _ = place(slot.box, slot.filled(product)) catch _ { return false }
+  true
 }
 
 // Returns a field's ink and what it reserves, or none if it's blank text.

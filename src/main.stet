@@ -22,7 +22,7 @@ import ./reader
 import ./report
 import ./syntax
 import ./template { Mistake }
-import ./verdict { Verdict, has_bad_barcode, is_clean }
+import ./verdict { Verdict, bad_barcodes, has_bad_barcode, is_clean }
 import ./words { Word }
 
 // Files are only ever written into a new folder, which doesn't take the place of anything.
@@ -414,16 +414,20 @@ fn report_plan(
 
   // No product is moved past a barcode that can't hold its content without being named.
   claim every placement in placements {
-    every at, form in forms {
-      if placement.template() is some(chosen)
-          and at < chosen
-          and has_bad_barcode(form, placement.given) {
-        was_warned_of(placement.given, templates[at])
+    if placement.template() is some(chosen) {
+      every at, form in forms {
+        if at < chosen and has_bad_barcode(form, placement.given) {
+          was_warned_of(placement.given, templates[at])
+        }
       }
     }
   }
 
   for placement in placements {
+    if placement.template() is some(chosen) {
+      print_bad_barcodes(placement.given, chosen, forms, templates)
+    }
+
     match placement.outcome {
       :as_given(_) => {}
       :shortened(at, product) => print_shortened(placement.given, product, columns, templates[at])
@@ -440,6 +444,21 @@ fn report_plan(
   refused_count = placements.count(placement => placement.outcome is :refused)
   print(report.plan_summary(shortened_count, refused_count, placements.size))
   if refused_count == 0 { all_clean } else { label_refused }
+}
+
+// Prints a block for each template before the chosen one that has any.
+fn print_bad_barcodes(product: Product, chosen: Size, forms: [Form], templates: [cli.File]) {
+  require chosen < forms.size == templates.size
+  claim every at in 0..chosen {
+    if has_bad_barcode(forms[at], product) { was_warned_of(product, templates[at]) }
+  }
+
+  for at in 0..chosen {
+    barcodes = bad_barcodes(forms[at], product)
+    if barcodes.is_empty() { continue }
+    print("{product.title()} on {templates[at]}: BAD BARCODE")
+    for barcode in barcodes { print("  {report.describe_unprintable(barcode)}") }
+  }
 }
 
 fn print_shortened(given: Product, shortened: Product, columns: [Text], template: cli.File) {

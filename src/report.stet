@@ -23,7 +23,7 @@ pub fn describe(fault: Fault, label: Label) -> Text {
   }
 }
 
-fn describe_unprintable(unprintable: Unprintable) -> Text {
+pub fn describe_unprintable(unprintable: Unprintable) -> Text {
   name = title(unprintable.field)
   match unprintable.flaw {
     :missing_glyph(char) => "{name} has U+{Int(char).hex(4).upper_ascii()}, which isn't in the font"

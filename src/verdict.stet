@@ -3,7 +3,7 @@
 import ./dots
 import ./faults { Fault }
 import ./form { Form, Slot, text_of }
-import ./label { Label }
+import ./label { Label, Unprintable, can_place }
 import ./products { Product }
 import ./scanning
 
@@ -19,6 +19,15 @@ pub fn Verdict.new(form: Form, product: Product) -> Verdict {
   label = Label(form, product)
   found = faults.find(label)
   Verdict { label, faults: found }
+}
+
+// The barcodes that can't hold their content, in the template's order.
+pub fn bad_barcodes(form: Form, product: Product) -> List<Unprintable> {
+  claim result.is_empty() == not has_bad_barcode(form, product)
+
+  // Most labels have none, and it's far quicker to find that out than to measure their text.
+  if form.slots.all(slot => slot.box.kind is :text or can_place(slot, product)) { return [] }
+  Label(form, product).unprintable.filter(each => each.field.kind is not :text)
 }
 
 // Every field can be drawn, and each dot of it or of its margin is on the label and has no other

@@ -38,6 +38,15 @@ test "$(echo lists/*)" = "lists/1.csv lists/refused.csv"
 test "$("$PROGRAM" check lists/1.csv shelf.lbl)" = "5 products checked, 0 won't print cleanly"
 sed -n '1p; 7p' products.csv | diff - lists/refused.csv
 
+"$PROGRAM" plan products.csv shelf.lbl bin.lbl > out
+diff - out <<'END'
+100590 (line 7) on shelf.lbl: BAD BARCODE
+  EAN-13 "5012345678901" (template line 5) has the wrong check digit
+list 1 (shelf.lbl): 3 products
+list 2 (bin.lbl): 3 products
+6 products checked, 0 shortened, 0 won't print cleanly
+END
+
 # The same six products, 50,000 times over.
 awk 'NR == 1 { print; next } { for (i = 0; i < 50000; i++) print }' products.csv > long.csv
 code=0
@@ -52,6 +61,9 @@ test "$code" = 1
 test "$(tail -n 1 out)" = "300,000 products checked, 100,000 shortened, 50,000 won't print cleanly"
 test "$("$PROGRAM" check long/1.csv shelf.lbl)" = "250,000 products checked, 0 won't print cleanly"
 test "$(grep -c '^100590,' long/refused.csv)" = 50000
+
+"$PROGRAM" plan long.csv shelf.lbl bin.lbl > both.out
+test "$(grep -c 'BAD BARCODE' both.out)" = 50000
 
 # With two columns added and then omitted, the report and the numbered list are as they were.
 awk 'NR == 1 { sub(",", ",cost,"); print $0 ",supplier"; next }
