@@ -1050,3 +1050,26 @@ test "a product's report has each bad barcode of the templates before its own, a
   expect lines.find_where(line => line.starts_with("list 1 ")) == endings.size
   for at, ending in endings { expect lines[at].ends_with(ending) }
 }
+
+test "an option that takes one value can't be given twice, even with the same value" {
+  Fs.files["w"] = "column,long,short\n".bytes
+  Fs.files["x"] = "column,long,short\n".bytes
+  (command, option, first, second) = each(
+    ("preview list shelf", "--only", "B2", "A1"),
+    ("plan list shelf", "--shorten", "w", "x"),
+    ("plan list shelf --omit cost", "--out", "monday", "tuesday"),
+  )
+
+  Fs.files["list"] = "sku,name,cost\nA1,Tea,0.40\nB2,Extra strong breakfast tea,2.10\n".bytes
+  names_before = io.list_names(".")
+  again = "{option}{each(" ", "=")}{each(second, first)}"
+  expect labels("{command} {option} {first} {again}") == 2
+  expect Stdout.out == "" and io.list_names(".") == names_before
+  expect Log.lines[0] == "labels: {option} was given twice"
+}
+
+test "a repeated --shorten is found on both sides of an --omit" {
+  stock_costs()
+  expect labels("plan p.csv shelf.lbl --shorten w.csv --omit cost --shorten w.csv") == 2
+  expect Stdout.out == "" and Log.lines[0] == "labels: --shorten was given twice"
+}
