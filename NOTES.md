@@ -17,6 +17,7 @@
 14. `refused.csv` is the same with or without `--omit`.
 15. In a list that's accepted, every line after the header that isn't blank is one product.
 16. `plan` never moves a product past a barcode that can't hold its content without naming it.
+17. An option's value is never silently replaced.
 
 ## Other rules
 - A barcode's margin is 10 narrow bars at each end for Code 128. For EAN-13 it's 11 before and 7 after.

@@ -555,7 +555,7 @@ fn main() -> u8 {
   // The claims above are about what main returns, so nothing may end the program another way.
   claim Exit.quit never called
 
-  command = cli.read<Command>("labels", prints_help: false) catch e {
+  command = cli.read<Command>("labels", reject_repeats: true, prints_help: false) catch e {
     exit_code = cli.report(e)
     flush_output() catch lost { return lost.report() }
     return exit_code

@@ -1065,11 +1065,11 @@ test "an option that takes one value can't be given twice, even with the same va
   again = "{option}{each(" ", "=")}{each(second, first)}"
   expect labels("{command} {option} {first} {again}") == 2
   expect Stdout.out == "" and io.list_names(".") == names_before
-  expect Log.lines[0] == "labels: {option} was given twice"
+  expect Log.lines[0] == "labels: {option} was given twice (see --help)"
 }
 
 test "a repeated --shorten is found on both sides of an --omit" {
   stock_costs()
   expect labels("plan p.csv shelf.lbl --shorten w.csv --omit cost --shorten w.csv") == 2
-  expect Stdout.out == "" and Log.lines[0] == "labels: --shorten was given twice"
+  expect Stdout.out == "" and Log.lines[0] == "labels: --shorten was given twice (see --help)"
 }
