@@ -185,3 +185,22 @@ test "a field that's wholly off the label leaves nothing on it" {
   drawn = picture_of_template("L203,1000,1500 Ud S4 {field}")
   expect drawn.char_list().all(char => "┌─┐│└┘! \n".char_list().has(char))
 }
+
+// Whether it has every character of "£1249.00", whichever way they read.
+fn shows_price(source: Str) -> Bool {
+  drawn = picture_of_template("{source} T\"£1249.00\"")
+  "£1249.00".char_list().all(char => drawn.count("{char}") == "£1249.00".count("{char}"))
+}
+
+test "a price that's whole on a square label is whole on a tall one" {
+  (width, height, place) = each(
+    (250, 2800, "M30,20 S10"),
+    (250, 2800, "M200,20 R90"),
+    (250, 2800, "M200,200 R180"),
+    (250, 2800, "M30,200 R270"),
+    (1000, 1500, "M30,20 S6"),
+  )
+
+  expect shows_price("L203,{width},{width} {place}")
+  expect shows_price("L203,{width},{height} {place}")
+}
