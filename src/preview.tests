@@ -204,3 +204,53 @@ test "a price that's whole on a square label is whole on a tall one" {
   expect shows_price("L203,{width},{width} {place}")
   expect shows_price("L203,{width},{height} {place}")
 }
+
+type Percent = Int where 0 <= it <= 100
+type Repeats = Int where 2 <= it <= 12
+
+data Run { x: Percent, y: Percent, points: SmallPoints, rotation: Rotation, repeats: Repeats }
+
+// Each field repeats a letter of its own, and starts in the label's top square or a little below.
+test "text that's whole on a square label is whole on any taller one" (
+  stock: Stock,
+  runs: [Run; 4],
+) {
+  (width, height) = (min(stock.width, stock.height), max(stock.width, stock.height))
+  side = label_from("L{stock.dpi},{width},{width}").bounds.right
+  var commands = "Ud"
+  for at, run in runs {
+    longer = "{commands} {move_to(side * run.x / 100, side * run.y / 80)} R{run.rotation.degrees} "
+      + "S{run.points} T\"{"iWte"[at..at + 1].repeat(run.repeats)}\""
+
+    // A # covers letters that aren't cut, so clashes have a test of their own.
+    found = faults.find(label_from("L{stock.dpi},{width},{height} {longer}"))
+    if not found.any(fault => fault is :collides(_, _)) { commands = longer }
+  }
+
+  square = picture_of_template("L{stock.dpi},{width},{width} {commands}")
+  tall = picture_of_template("L{stock.dpi},{width},{height} {commands}")
+  for at, run in runs {
+    letter = "iWte"[at..at + 1]
+    if square.count(letter) == run.repeats { expect tall.count(letter) == run.repeats }
+  }
+}
+
+type Overlap = Int where 1 <= it <= 27   // in dots
+type Strip = Int where 250 < it <= 9999  // in tenths of a millimeter
+
+test "a clash covers no more of a tall label's text than of a square one's" (
+  overlap: Overlap,
+  height: Strip,
+) {
+  commands = "Ud M20,20 T\"aaaa\" J0,{28 - overlap} T\"eeee\""
+  square = picture_of_template("L203,250,250 {commands}")
+  tall = picture_of_template("L203,250,{height} {commands}")
+  expect tall.contains("#")
+  expect tall.count("a") >= square.count("a") and tall.count("e") >= square.count("e")
+}
+
+// The i is too thin for a column, and the fs need its extra one. The l's would do for the i too.
+test "a field that's lower down takes no column from text in the top square" {
+  commands = `Ud S4 M14,20 T"fff" M12,100 T"i" M11,900 T"l"`
+  expect picture_of_template("L203,1000,{each(1000, 1500)} {commands}").contains("fff")
+}
