@@ -35,7 +35,8 @@
 - A list with no products, or a template with no fields, stops `check`, `preview` and `plan` before they print anything. A field whose text is blank counts as a field.
 - Column names match exactly, and cells aren't trimmed. A placeholder with no column, two columns with the same name, a stray quote, or a row with too few or too many cells, stops the run before it prints anything.
 - A line break in a cell is named before any other mistake in its row, but after one in an earlier row. A CR with no LF after it counts as one, even outside quotes. A quote that's never closed is named as that.
-- A preview is about 60 columns wide, and is stretched up to twice as far either way to fit small or turned text. Text that still doesn't fit ends in `…`. A field that's too thin for a row or a column gets an extra one, so small print isn't to scale.
+- A square or wide label's preview is about 60 columns wide, and is stretched up to twice as far either way to fit small or turned text. Text that still doesn't fit ends in `…`. A field that's too thin for a row or a column gets an extra one, so small print isn't to scale.
+- A tall label's preview is about 30 rows high, and is stretched as far as a square label of its width can be. So text that isn't cut on the square label isn't cut on a taller one, however it's turned. If it has a clash, it starts at the square label's scale.
 - A preview of clipped text shows the characters whose middles are on the label.
 - `plan` gives each product to the first template on which it's clean as given. Only one that fits none is shortened, a row of WORDS at a time, until a template takes it. Changed cells are then put back, left to right, wherever it stays clean on that template. If nothing fits, it's refused as given.
 - A product's `BAD BARCODE` blocks come at its place in the report, in the templates' order, before its `SHORTENED` line. Each gives its barcodes in the template's order. A refused product has none.

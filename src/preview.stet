@@ -1,6 +1,7 @@
 // Draws a label in characters. It's only a picture: verdicts come from the dots, and not from here.
 
 import ./commands { Kind, Rotation }
+import ./faults
 import ./font
 import ./geometry { Rect }
 import ./label { Label, Mark }
@@ -12,7 +13,7 @@ data Visible { kind: Kind, rotation: Rotation, ink: Rect, chars: List<Char> }
 
 // Turns dots into cells, in one direction. It keeps edges in order, so fields that share no dot
 // share no cell. There's an extra cell just before each of `extra_cells`, which are in dots.
-data Axis { dots_per_cell: Int, extra_cells: List<Int> }
+data Axis { dots_per_cell: Int, extra_cells: List<Int> = [] }
 
 data Scale { across: Axis, down: Axis }
 
@@ -21,7 +22,7 @@ data Canvas { width: Int, height: Int, rows: List<List<Char>> }
 
 pub fn draw(label: Label) -> List<Text> {
   fields = label.marks.filter_map(mark => visible_part(mark, label.bounds))
-  scale = choose_scale(label.bounds, fields)
+  scale = choose_scale(label, fields)
   area = scale.cells(label.bounds)
   var canvas = Canvas(area.right, area.bottom)
   for mark in label.marks {
@@ -101,10 +102,16 @@ fn inked_chars(mark: Mark) -> List<Char> {
   chars[first..last + 1]
 }
 
-// A picture is about 60 columns wide, with cells twice as high as they're wide, like a terminal's.
-// It's stretched up to twice as far either way if that gives every character a cell.
-fn choose_scale(bounds: Rect, fields: [Visible]) -> Scale {
-  usual = max(bounds.right, bounds.bottom).ceil_div(60)
+// A picture's longer side is about 60 columns, with cells twice as high as they're wide, like a
+// terminal's. It's stretched if that gives every character a cell, but only to twice the scale that
+// the label's width calls for. So a tall label can be stretched as far as a square one.
+fn choose_scale(label: Label, fields: [Visible]) -> Scale {
+  bounds = label.bounds
+  by_width = bounds.right.ceil_div(60)
+
+  // In larger cells, a clash's # would cover more text.
+  is_shrunk = bounds.bottom > bounds.right and not has_clash(label)
+  usual = if is_shrunk { bounds.bottom.ceil_div(60) } else { by_width }
   var across = usual, down = 2 * usual
   for field in fields {
     if field.chars.is_empty() { continue }
@@ -115,21 +122,32 @@ fn choose_scale(bounds: Rect, fields: [Visible]) -> Scale {
     }
   }
 
-  inks = fields.map(field => field.ink)
-  Scale {
-    across: Axis(max(across, usual.ceil_div(2)), inks.map(ink => (ink.left, ink.right))),
-    down: Axis(max(down, usual), inks.map(ink => (ink.top, ink.bottom))),
+  var scale = Scale {
+    across: Axis { dots_per_cell: max(across, by_width.ceil_div(2)) },
+    down: Axis { dots_per_cell: max(down, by_width) },
   }
+
+  // The top square goes first, so that it has the extra cells that a square label would.
+  square = Rect { ..bounds, bottom: bounds.right }
+  scale.make_room(fields.filter_map(field => shared(field.ink, square)))
+  scale.make_room(fields.map(field => field.ink))
+  scale
+}
+
+fn has_clash(label: Label) -> Bool {
+  faults.find(label).any(fault => fault is :collides(_, _) | :enters_margin(_, _))
+}
+
+fn Scale.make_room(edit self, inks: [Rect]) {
+  @across.make_room(inks.map(ink => (ink.left, ink.right)))
+  @down.make_room(inks.map(ink => (ink.top, ink.bottom)))
 }
 
 // A span that would round to nothing gets an extra cell. Taking them by their ends adds the fewest.
-fn Axis.new(dots_per_cell: Int, spans: [(Int, Int)]) -> Axis {
-  var axis = Axis { dots_per_cell, extra_cells: [] }
+fn Axis.make_room(edit self, spans: [(Int, Int)]) {
   for (start, end) in spans.sorted_by(span => span.1) {
-    if axis.edge(start) == axis.edge(end) { axis.extra_cells.push(end) }
+    if @edge(start) == @edge(end) { @extra_cells.push(end) }
   }
-
-  axis
 }
 
 fn Axis.edge(self, dots: Int) -> Int {

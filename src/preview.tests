@@ -1,5 +1,4 @@
 import ./commands { Align, Command, Field, Rotation, Stock }
-import ./faults
 import ./helpers { label_from, label_of }
 import ./old_module { OldModule }
 import ./template { Mistake }
@@ -64,10 +63,14 @@ test "any label is drawn as a neat rectangle, with a ! just if it crosses an edg
   label = label_from(OldModule.save(commands)) catch Mistake(_) { return }
   lines = draw(label)
 
+  // Turned text or a clash can give a tall label a square one's rows for each square of its height.
+  is_detailed = has_clash(label) or label.marks.any(mark => not is_across(mark.field.rotation))
+  most_rows = if is_detailed { 62 * label.bounds.bottom.ceil_div(label.bounds.right) } else { 62 }
+
   // Only a field that's thinner than an unstretched cell can add a row or a column.
   cell = max(label.bounds.right, label.bounds.bottom).ceil_div(60)
   inks = label.marks.filter_map(mark => shared(mark.ink, label.bounds))
-  expect lines.size <= 62 + inks.count(ink => ink.bottom - ink.top < 2 * cell)
+  expect lines.size <= most_rows + inks.count(ink => ink.bottom - ink.top < 2 * cell)
   expect lines[0].char_count() <= 122 + inks.count(ink => ink.right - ink.left < cell)
   expect lines.all(line => line.char_count() == lines[0].char_count())
   expect lines.any(line => line.contains("!"))
