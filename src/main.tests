@@ -1073,3 +1073,18 @@ test "a repeated --shorten is found on both sides of an --omit" {
   expect labels("plan p.csv shelf.lbl --shorten w.csv --omit cost --shorten w.csv") == 2
   expect Stdout.out == "" and Log.lines[0] == "labels: --shorten was given twice (see --help)"
 }
+
+test "a template's byte order mark is named, though a product list may have one" {
+  Fs.files["p.csv"] = "\u{feff}sku,name\nA,Tea\n".bytes
+  Fs.files["t.lbl"] = "\u{feff}{wide_name}".bytes
+  expect labels("{each("check", "preview", "plan")} p.csv shelf t.lbl") == 2 and Stdout.out == ""
+  expect Log.lines
+    == ["labels: t.lbl: it begins with a byte order mark (save it as UTF-8 without one)"]
+}
+
+test "compare reads a template with a byte order mark as the old reader does" {
+  Fs.files["t.lbl"] = "\u{feff}{wide_name}".bytes
+  expect labels("compare t.lbl") == 2 and Log.lines.is_empty()
+  expect Stdout.out
+    == "t.lbl\n  same     a mistake on line 1: there's no such command\n  the readers agree\n"
+}
