@@ -1088,3 +1088,29 @@ test "compare reads a template with a byte order mark as the old reader does" {
   expect Stdout.out
     == "t.lbl\n  same     a mistake on line 1: there's no such command\n  the readers agree\n"
 }
+
+type Encoding = utf8 | utf16_be | utf16_le | utf32_be | utf32_le
+
+fn Encoding.encode(self, char: Char) -> List<u8> {
+  code = u16(Int(char))
+  match self {
+    :utf8 => concat(["{char}"])
+    :utf16_be => concat([code.be_bytes()])
+    :utf16_le => concat([code.le_bytes()])
+    :utf32_be => concat([u32(code).be_bytes()])
+    :utf32_le => concat([u32(code).le_bytes()])
+  }
+}
+
+// In UTF-16, a CRLF looks like a lone CR. A mark in a comment isn't at the start, and does no harm.
+test "a template's byte order mark is named just if it has one, however it was saved" (
+  encoding: Encoding,
+  has_mark: Bool,
+  end: LineEnd,
+) {
+  source =
+    "{if has_mark { "\u{feff}" } else { "" }}{each("", shelf, "; \u{feff}", "R45")}{end.text}"
+  Fs.files["t.lbl"] = source.char_list().flat_map(char => encoding.encode(char))
+  _ = labels("check list t.lbl")
+  expect Log.lines.any(line => line.contains("t.lbl: it begins with a byte order mark")) == has_mark
+}
