@@ -33,6 +33,7 @@
 - A barcode that's too small is still drawn, and checked for edges and clashes. Its lines follow all of the label's other faults, in the template's order, with narrow before short. Each gives the least that would pass at the template's dpi.
 - A centered field of odd length has its extra dot after the cursor.
 - A list with no products, or a template with no fields, stops `check`, `preview` and `plan` before they print anything. A field whose text is blank counts as a field.
+- A template's byte order mark is named before any other mistake in it. UTF-16's and UTF-32's marks count too.
 - Column names match exactly, and cells aren't trimmed. A placeholder with no column, two columns with the same name, a stray quote, or a row with too few or too many cells, stops the run before it prints anything.
 - A line break in a cell is named before any other mistake in its row, but after one in an earlier row. A CR with no LF after it counts as one, even outside quotes. A quote that's never closed is named as that.
 - A square or wide label's preview is about 60 columns wide, and is stretched up to twice as far either way to fit small or turned text. Text that still doesn't fit ends in `…`. A field that's too thin for a row or a column gets an extra one, so small print isn't to scale.

@@ -137,6 +137,10 @@ fn load_form(file: cli.File, columns: [Text]) -> Form {
   }
 
   source = read_file(file)
+  if syntax.has_byte_order_mark(source) {
+    fail bad_file(file, "it begins with a byte order mark (save it as UTF-8 without one)")
+  }
+
   if syntax.line_of_lone_cr(source) is some(line) {
     fail bad_file(
       file,

@@ -8,6 +8,19 @@ import ./template { Reason }
 
 const digits = ascii_set("0123456789")
 
+// These are UTF-8's, UTF-16's two and UTF-32's big-endian one. Its other begins as UTF-16's does.
+const byte_order_marks: List<List<u8>> = [
+  [0xef, 0xbb, 0xbf],
+  [0xfe, 0xff],
+  [0xff, 0xfe],
+  [0, 0, 0xfe, 0xff],
+]
+
+// Both readers take the mark for an unknown command, but an editor doesn't show it.
+pub fn has_byte_order_mark(source: [u8]) -> Bool {
+  byte_order_marks.any(mark => source.starts_with(mark))
+}
+
 pub spec fn has_no_lone_cr(source: [u8]) -> Bool {
   every at, byte in source { byte != '\r' or source.get(at + 1) == '\n' }
 }
