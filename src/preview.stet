@@ -107,11 +107,11 @@ fn inked_chars(mark: Mark) -> List<Char> {
 // the label's width calls for. So a tall label can be stretched as far as a square one.
 fn choose_scale(label: Label, fields: [Visible]) -> Scale {
   bounds = label.bounds
+  is_tall = bounds.bottom > bounds.right
   by_width = bounds.right.ceil_div(60)
 
   // In larger cells, a clash's # would cover more text.
-  is_shrunk = bounds.bottom > bounds.right and not has_clash(label)
-  usual = if is_shrunk { bounds.bottom.ceil_div(60) } else { by_width }
+  usual = if is_tall and not has_clash(label) { bounds.bottom.ceil_div(60) } else { by_width }
   var across = usual, down = 2 * usual
   for field in fields {
     if field.chars.is_empty() { continue }
@@ -128,8 +128,11 @@ fn choose_scale(label: Label, fields: [Visible]) -> Scale {
   }
 
   // The top square goes first, so that it has the extra cells that a square label would.
-  square = Rect { ..bounds, bottom: bounds.right }
-  scale.make_room(fields.filter_map(field => shared(field.ink, square)))
+  if is_tall {
+    square = Rect { ..bounds, bottom: bounds.right }
+    scale.make_room(fields.filter_map(field => shared(field.ink, square)))
+  }
+
   scale.make_room(fields.map(field => field.ink))
   scale
 }
