@@ -35,7 +35,7 @@
 - A list with no products, or a template with no fields, stops `check`, `preview` and `plan` before they print anything. A field whose text is blank counts as a field.
 - A template's byte order mark is named before any other mistake in it. UTF-16's and UTF-32's marks count too.
 - Column names match exactly, and cells aren't trimmed. A placeholder with no column, two columns with the same name, a stray quote, or a row with too few or too many cells, stops the run before it prints anything.
-- A line break in a cell is named before any other mistake in its row, but after one in an earlier row. A CR with no LF after it counts as one, even outside quotes. A quote that's never closed is named as that.
+- A CR with no LF after it is a line break in a cell, even outside quotes. A row with a line break is named for that, unless an earlier row has a mistake, or its own first line has a stray quote or one that's never closed.
 - A square or wide label's preview is about 60 columns wide, and is stretched up to twice as far either way to fit small or turned text. Text that still doesn't fit ends in `…`. A field that's too thin for a row or a column gets an extra one, so small print isn't to scale.
 - A tall label's preview is about 30 rows high, and is stretched as far as a square label of its width can be. So text that isn't cut on the square label isn't cut on a taller one, however it's turned. If it has a clash, it starts at the square label's scale.
 - A preview of clipped text shows the characters whose middles are on the label.
