@@ -1,5 +1,5 @@
-// Which dots a field takes up, by FORMAT.md and NOTES.md. Laying out is proved against this, and
-// none of it runs.
+// Which dots a field takes up, by FORMAT.md, README.md and NOTES.md. Laying out is proved against
+// this, and none of it runs.
 
 import ./barcode
 import ./font
