@@ -22,6 +22,15 @@ with Env = FakeEnv.new(),
   Log = FakeLog.new(),
   Stdout, Console = FakeStdout.new()
 
+// Runs a command line, and forgets what earlier runs printed. The line is split at its spaces, so
+// write ␣ for one that's inside an argument.
+fn labels(line: Str) -> u8 {
+  Stdout.out.clear()
+  Log.lines.clear()
+  Env.arguments = line.split(' ').map(word => word.replace("␣", " "))
+  main()
+}
+
 // Makes the old reader turn the next template's first box.
 fn turn_old_box() {
   var turned = reader.read(shelf)
@@ -30,8 +39,7 @@ fn turn_old_box() {
 }
 
 test "compare lists every box" {
-  Env.arguments = ["compare", "shelf"]
-  expect main() == 0
+  expect labels("compare shelf") == 0
   expect Stdout.out == """
     shelf
       same     label of 240 x 80 dots
@@ -42,26 +50,23 @@ test "compare lists every box" {
 }
 
 test "compare goes on after a broken template, and exits with 2" {
-  Env.arguments = ["compare", "broken", "shelf"]
-  expect main() == 2
+  expect labels("compare broken shelf") == 2
   expect Stdout.out.contains("same     a mistake on line 2") and Stdout.out.contains("240 x 80")
 }
 
 test "compare exits with 3 if the readers disagree, whatever comes later" {
   turn_old_box()
-  Env.arguments = ["compare", "shelf", each("broken", "gone")]
-  expect main() == 3 and Stdout.out.contains("THE READERS DISAGREE")
+  expect labels("compare shelf {each("broken", "gone")}") == 3
+  expect Stdout.out.contains("THE READERS DISAGREE")
 }
 
 test "compare names a missing file, and goes on" {
-  Env.arguments = ["compare", "gone", "shelf"]
-  expect main() == 2 and Log.lines == ["labels: gone: no such file or folder"]
+  expect labels("compare gone shelf") == 2 and Log.lines == ["labels: gone: no such file or folder"]
   expect Stdout.out.contains("the readers agree")
 }
 
 test "check names each product that won't print cleanly, on each template" {
-  Env.arguments = ["check", "list", "shelf", "tiny"]
-  expect main() == 1
+  expect labels("check list shelf tiny") == 1
   expect Stdout.out == """
     B2 (line 3) on shelf: REFUSED
       text "Extra strong breakfast tea" (template line 1) crosses the right edge by 39 dots
@@ -85,16 +90,15 @@ test "check names exactly the products whose text is too long" (lengths: List<Di
   }
 
   Fs.files["list"] = list.bytes
-  Env.arguments = ["check", "list", "shelf"]
-  expect main() == if lengths.is_empty() { 2 } else if expected.is_empty() { 0 } else { 1 }
+  expect labels("check list shelf")
+    == if lengths.is_empty() { 2 } else if expected.is_empty() { 0 } else { 1 }
   expect Stdout.out.lines().filter(line => line.ends_with("REFUSED")).join("|")
     == expected.join("|")
 }
 
 test "check and plan won't use a template that the readers disagree on" {
   turn_old_box()
-  Env.arguments = [each("check", "plan"), "list", "shelf"]
-  expect main() == 3
+  expect labels("{each("check", "plan")} list shelf") == 3
     and Stdout.out == ""
     and Log.lines[0].contains("shelf: the new and old readers")
 }
@@ -112,61 +116,55 @@ test "a bad file stops check and plan before they print anything" {
   )
 
   Fs.files["list"] = list
-  Env.arguments = [each("check", "plan"), "list", "shelf", template]
-  expect main() == 2 and Stdout.out == ""
+  expect labels("{each("check", "plan")} list shelf {template}") == 2 and Stdout.out == ""
   expect Log.lines[0].starts_with("labels: {message}")
 }
 
 test "a product's text or a template's name can't control the terminal or forge a line" {
   Fs.files["list"] = "sku,name\n\x1b[2J,a\x0bb\n".bytes
   Fs.files["a\nb"] = shelf.bytes
-  Env.arguments = ["check", "list", "a\nb"]
-  expect main() == 1 and Stdout.out.lines().size == 3
+  expect labels("check list a\nb") == 1 and Stdout.out.lines().size == 3
   expect not Stdout.out.has(0x1b) and not Stdout.out.has(0x0b)
 }
 
 test "preview draws every label, refused or not" {
-  Env.arguments = ["preview", "list", "shelf"]
-  expect main() == 1 and Stdout.out.utf8_lossy().count("┌") == 3
+  expect labels("preview list shelf") == 1 and Stdout.out.utf8_lossy().count("┌") == 3
   expect Stdout.out.starts_with("A1 (line 2) on shelf: ok\n┌") and Stdout.out.contains("·Tea·")
   expect Stdout.out.contains("B2 (line 3) on shelf: REFUSED\n  text")
   expect Stdout.out.ends_with("{preview.legend}\n3 products checked, 1 won't print cleanly\n")
 }
 
 test "preview can draw just one product" {
-  Env.arguments = ["preview", "list", "shelf", "--only", "C3"]
-  expect main() == 0
+  expect labels("preview list shelf --only C3") == 0
     and Stdout.out.utf8_lossy().count("┌") == 1
     and Stdout.out.starts_with("C3 (line 4)")
 }
 
 test "preview refuses a product that isn't in the list" {
-  Env.arguments = ["preview", "list", "shelf", "--only", "Z9"]
-  expect main() == 2 and Log.lines == [`labels: list: no product is named "Z9"`]
+  expect labels("preview list shelf --only Z9") == 2
+  expect Log.lines == [`labels: list: no product is named "Z9"`]
 }
 
 test "lost output exits with 4, whatever the verdict was" {
-  Env.arguments = match each(0..5) {
-    0 => ["check", "list", "shelf"]
-    1 => ["preview", "list", "shelf", "--only", "A1"]
-    2 => ["compare", "shelf"]
-    3 => ["plan", "list", "shelf"]
-    else => ["--help"]
-  }
+  command = each(
+    "check list shelf",
+    "preview list shelf --only A1",
+    "compare shelf",
+    "plan list shelf",
+    "--help",
+  )
 
   Stdout.lost = true
-  expect main() == 4 and Log.lines == ["labels: the output is incomplete"]
+  expect labels(command) == 4 and Log.lines == ["labels: the output is incomplete"]
 }
 
 test "a wrong command line exits with 2, and not as if labels had passed" {
-  Env.arguments = [each("check", "preview", "plan", "print"), "list"]
-  expect main() == 2 and Stdout.out == ""
+  expect labels("{each("check", "preview", "plan", "print")} list") == 2 and Stdout.out == ""
 }
 
 test "--only keeps every product of that name, and no longer name" {
   Fs.files["list"] = "sku,name\nA1,Tea\nA10,Tea\nA1,Extra strong breakfast tea\n".bytes
-  Env.arguments = ["preview", "list", "shelf", "--only", "A1"]
-  expect main() == 1
+  expect labels("preview list shelf --only A1") == 1
   expect Stdout.out.lines().filter(line => line.starts_with("A1")).join("|")
     == "A1 (line 2) on shelf: ok|A1 (line 4) on shelf: REFUSED"
 }
@@ -174,8 +172,7 @@ test "--only keeps every product of that name, and no longer name" {
 test "check gives every reason for a refusal" {
   Fs.files["shelf"] = `L203,300,100 Ud M-1,0 T"{sku}" T"{name}"`.bytes
   Fs.files["list"] = "sku,name\nA1,Tea\n".bytes
-  Env.arguments = ["check", "list", "shelf"]
-  expect main() == 1
+  expect labels("check list shelf") == 1
   expect Stdout.out == """
     A1 (line 2) on shelf: REFUSED
       text "A1" (template line 1) crosses the left edge by 1 dot
@@ -189,8 +186,7 @@ test "check gives every reason for a refusal" {
 test "a template whose lines end in CR alone stops the run" {
   Fs.files["old.lbl"] = "L203,580,400 ; hi\rM20,20 T\"\{name}\"\r".bytes
   Fs.files["list"] = "sku,name,ean\nA1,{"W".repeat(27)},5012345678900\n".bytes
-  Env.arguments = [each("check", "preview", "plan"), "list", "old.lbl"]
-  expect main() == 2 and Stdout.out == ""
+  expect labels("{each("check", "preview", "plan")} list old.lbl") == 2 and Stdout.out == ""
   expect Log.lines == [
     "labels: old.lbl: a CR isn't followed by an LF, on line 1 (a line has to end in LF or CRLF)",
   ]
@@ -198,14 +194,13 @@ test "a template whose lines end in CR alone stops the run" {
 
 test "a lone CR is named wherever it is, even where it's also another mistake" {
   Fs.files["shelf"] = each("\r{shelf}", "{shelf}\r", "{shelf} T\"a\rb\"", "R45\r{shelf}").bytes
-  Env.arguments = ["check", "list", "shelf"]
-  expect main() == 2 and Stdout.out == "" and Log.lines[0].starts_with("labels: shelf: a CR")
+  expect labels("check list shelf") == 2 and Stdout.out == ""
+  expect Log.lines[0].starts_with("labels: shelf: a CR")
 }
 
 test "compare still reads a template whose lines end in CR alone" {
   Fs.files["old.lbl"] = "L203,580,400 ; hi\rM20,20 T\"\{name}\"\r".bytes
-  Env.arguments = ["compare", "old.lbl"]
-  expect main() == 0
+  expect labels("compare old.lbl") == 0
   expect Stdout.out == "old.lbl\n  same     label of 464 x 320 dots\n  the readers agree\n"
 }
 
@@ -230,8 +225,7 @@ test "a template's fields are all judged, or its line ends stop the run" (
   }
 
   Fs.files["shelf"] = source.bytes
-  Env.arguments = [each("check", "preview"), "list", "shelf"]
-  exit_code = main()
+  exit_code = labels("{each("check", "preview")} list shelf")
   if lines.find_where(line => line.end is :cr | :cr_crlf) is some(at) {
     expect exit_code == 2 and Stdout.out == ""
     expect Log.lines[0].starts_with(
@@ -247,35 +241,33 @@ test "a template's fields are all judged, or its line ends stop the run" (
 
 test "a list with no products stops the run" {
   Fs.files["list"] = each("sku,name,ean\n\n", "name\r\n\r\n\r\n", "sku", "\n", "\u{feff}", "").bytes
-  Env.arguments = match each(0..4) {
-    0 => ["check", "list", "shelf"]
-    1 => ["preview", "list", "shelf"]
-    2 => ["plan", "list", "shelf"]
-    else => ["preview", "list", "shelf", "--only", "A1"]
-  }
-
-  expect main() == 2 and Stdout.out == "" and Log.lines == ["labels: list: it has no products"]
+  command = each(
+    "check list shelf",
+    "preview list shelf",
+    "plan list shelf",
+    "preview list shelf --only A1",
+  )
+  expect labels(command) == 2 and Stdout.out == ""
+  expect Log.lines == ["labels: list: it has no products"]
 }
 
 test "a template with no fields stops the run, wherever it's named" {
   Fs.files["bare"] = "L203,580,400\n{each("", `; M20,20 T"{name}"`, "M20,20 S8 N")}\n".bytes
   (first, second) = each(("shelf", "bare"), ("bare", "shelf"))
-  Env.arguments = [each("check", "preview", "plan"), "list", first, second]
-  expect main() == 2 and Stdout.out == "" and Log.lines == ["labels: bare: it has no fields"]
+  expect labels("{each("check", "preview", "plan")} list {first} {second}") == 2
+  expect Stdout.out == "" and Log.lines == ["labels: bare: it has no fields"]
 }
 
 test "compare still reads a template with no fields" {
   Fs.files["bare"] = "L203,580,400".bytes
-  Env.arguments = ["compare", "bare"]
-  expect main() == 0
+  expect labels("compare bare") == 0
 }
 
 test "blank text is a field, and a line of two quotes is a product" {
   Fs.files["list"] = "ean\r\n5012345678900\r\n\r\n\"\"\r\n".bytes
   Fs.files["e.lbl"] = "L203,580,400 ; CRLF\r\nM50,50 H50 E\"\{ean}\"\r\n".bytes
   Fs.files["blank.lbl"] = "L203,580,400 T\"{each(" ", "")}\"\r\n".bytes
-  Env.arguments = ["check", "list", "e.lbl", "blank.lbl"]
-  expect main() == 1
+  expect labels("check list e.lbl blank.lbl") == 1
   expect Stdout.out
     == " (line 4) on e.lbl: REFUSED\n"
       + "  EAN-13 \"\" (template line 2) has nothing to encode\n"
@@ -293,13 +285,13 @@ test "a barcode passes at the least size, and is refused just below it" {
   ]
 
   Fs.files["list"] = "sku,ean\nA1,5012345678900\n".bytes
-  Env.arguments = ["check", "list"]
+  var command = "check list"
   for (name, label, field) in templates {
     Fs.files[name] = "{label}\nM50,50 {field}\n".bytes
-    Env.arguments.push(name)
+    command.add(" {name}")
   }
 
-  expect main() == 1
+  expect labels(command) == 1
   expect Stdout.out == """
     A1 (line 2) on e205.lbl: REFUSED
       EAN-13 "5012345678900" (template line 2) is too narrow to scan: it needs W3 or more
@@ -321,8 +313,7 @@ test "barcodes that are too small are named after a label's other faults" {
     M100,50 T"Tea"
 
     """.bytes
-  Env.arguments = ["check", "list", "t.lbl"]
-  expect main() == 1
+  expect labels("check list t.lbl") == 1
   expect Stdout.out == """
     A1 (line 2) on t.lbl: REFUSED
       Code 128 "A1" (template line 3) crosses the bottom edge by 55 dots
@@ -343,8 +334,7 @@ test "barcodes that are too small are named after a label's other faults" {
 
 test "preview refuses a barcode that's too small, and still draws it" {
   Fs.files["shelf"] = `L300,580,400 M50,50 Ud H1 E"5012345678900"`.bytes
-  Env.arguments = ["preview", "list", "shelf", "--only", "A1"]
-  expect main() == 1 and Stdout.out.contains("▌▌")
+  expect labels("preview list shelf --only A1") == 1 and Stdout.out.contains("▌▌")
   expect Stdout.out.contains("it needs W3 or more")
     and Stdout.out.contains("it needs 59 dots or more")
 }
@@ -354,8 +344,7 @@ test "Žatec Lager prints, and each of Ž ž Ÿ „ ‚ • has its width" {
   Fs.files["list"] = "name\nŽatec Lager\nŽ\nž\nŸ\n„\n\u{201a}\n•\n".bytes
   Fs.files["fit.lbl"] = "L203,580,400\nM20,20 T\"\{name}\"\n".bytes
   Fs.files["edge.lbl"] = "L500,254,508\nUd M400,0 S144 T\"\{name}\"\n".bytes
-  Env.arguments = ["check", "list", "fit.lbl", "edge.lbl"]
-  expect main() == 1
+  expect labels("check list fit.lbl edge.lbl") == 1
   expect Stdout.out == """
     Žatec Lager (line 2) on edge.lbl: REFUSED
       text "Žatec Lager" (template line 2) crosses the right edge by 5,237 dots
@@ -400,8 +389,7 @@ test "plan gives each product to the first template that it fits, and names the 
     "A4,Basmati Rice,1 kg,1.85,5012345678900",
   ])
   files_before = Fs.files
-  Env.arguments = ["plan", "p.csv", "shelf.lbl", "small.lbl"]
-  expect main() == 1 and Fs.files == files_before
+  expect labels("plan p.csv shelf.lbl small.lbl") == 1 and Fs.files == files_before
   expect Stdout.out == """
     A3 (line 4) on shelf.lbl: REFUSED
       EAN-13 "5012345678901" (template line 5) has the wrong check digit
@@ -416,8 +404,7 @@ test "plan gives each product to the first template that it fits, and names the 
 
 test "plan exits with 0 if every product has a template, and gives a total for an unused one" {
   Fs.files["list"] = "name\n{"Tea\n".repeat(1203)}".bytes
-  Env.arguments = ["plan", "list", "tiny", "shelf"]
-  expect main() == 0
+  expect labels("plan list tiny shelf") == 0
   expect Stdout.out == """
     list 1 (tiny): 1,203 products
     list 2 (shelf): 0 products
@@ -467,8 +454,8 @@ const long_groceries_report = """
 
 test "plan shortens only what fits nowhere, and refuses a product with its cells as given" {
   stock_long_groceries()
-  Env.arguments = ["plan", "p.csv", "shelf.lbl", "small.lbl", "--shorten", "w.csv"]
-  expect main() == 1 and Stdout.out == long_groceries_report
+  expect labels("plan p.csv shelf.lbl small.lbl --shorten w.csv") == 1
+  expect Stdout.out == long_groceries_report
 }
 
 const name_only = "L203,400,200\nM20,20 S10 T\"\{name}\"\n"
@@ -479,8 +466,7 @@ test "each row works on the result of those before, until the product fits" {
   Fs.files["t.lbl"] = name_only.bytes
   Fs.files["w.csv"] =
     "column,long,short\nname,Chocolate,Choc\nname,Choc Chip,C/C\nname,Cookie,Ckie\n".bytes
-  Env.arguments = ["plan", "p.csv", "t.lbl", "t.lbl", "--shorten", "w.csv"]
-  expect main() == 0
+  expect labels("plan p.csv t.lbl t.lbl --shorten w.csv") == 0
   expect Stdout.out == """
     Chocolate Chocolate Chip Cookie (line 2) on t.lbl: SHORTENED
       name is now "Choc C/C Cookie"
@@ -497,8 +483,7 @@ test "a row can replace a word that isn't in the font" {
   Fs.files["p.csv"] = "sku,name\nC1,Łódź Rye\nC2,Rye Łódź\nC3,Łódź-Rye\n".bytes
   Fs.files["t.lbl"] = name_only.bytes
   Fs.files["w.csv"] = "column,long,short\nname,Łódź,Lodz\n".bytes
-  Env.arguments = ["plan", "p.csv", "t.lbl", "--shorten", "w.csv"]
-  expect main() == 1
+  expect labels("plan p.csv t.lbl --shorten w.csv") == 1
   expect Stdout.out == """
     C1 (line 2) on t.lbl: SHORTENED
       name is now "Lodz Rye"
@@ -516,8 +501,7 @@ test "changed cells are reported from left to right, whatever the order of the r
   Fs.files["list"] = "name,note,size\nŁ 1,Ł 2,Ł 3\n".bytes
   Fs.files["shelf"] = `L203,300,100 T"{size} {name}"`.bytes
   Fs.files["w.csv"] = "column,long,short\nsize,Ł,s\nnote,Ł,x\nname,Ł,n\n".bytes
-  Env.arguments = ["plan", "list", "shelf", "--shorten", "w.csv"]
-  expect main() == 0
+  expect labels("plan list shelf --shorten w.csv") == 0
   expect Stdout.out.starts_with(
     "Ł 1 (line 2) on shelf: SHORTENED\n  name is now \"n 1\"\n  size is now \"s 3\"\nlist 1"
   )
@@ -540,17 +524,15 @@ test "a bad list of words stops plan, even if no product needs it" {
   )
 
   if contents is some(bytes) { Fs.files["words.csv"] = bytes }
-  Env.arguments = [
-    "plan", "p.csv", "shelf.lbl", "bin.lbl", "--shorten", "words.csv", "--out", "run",
-  ]
-  expect main() == 2 and Stdout.out == "" and not io.exists("run")
+  expect labels("plan p.csv shelf.lbl bin.lbl --shorten words.csv --out run") == 2
+  expect Stdout.out == "" and not io.exists("run")
   expect Log.lines[0].starts_with("labels: words.csv: {message}")
 }
 
 test "plan saves each template's list and the refused one, and won't use their folder again" {
   stock_long_groceries()
-  Env.arguments = ["plan", "p.csv", "shelf.lbl", "small.lbl", "--shorten", "w.csv", "--out", "run"]
-  expect main() == 1 and Stdout.out == long_groceries_report
+  expect labels("plan p.csv shelf.lbl small.lbl --shorten w.csv --out run") == 1
+  expect Stdout.out == long_groceries_report and Log.lines.is_empty()
   expect io.list_names("run") == ["1.csv", "2.csv", "refused.csv"]
   given = io.read_text("p.csv")
   lines = given.lines()
@@ -559,9 +541,7 @@ test "plan saves each template's list and the refused one, and won't use their f
 
   // This template refuses every product, and so shows its cells.
   Fs.files["show.lbl"] = "L203,580,400\nM20,20 E\"\{name}|\{size}\"\n".bytes
-  Stdout.out.clear()
-  Env.arguments = ["check", "run/2.csv", "show.lbl"]
-  expect main() == 1
+  expect labels("check run/2.csv show.lbl") == 1 and Log.lines.is_empty()
   expect Stdout.out == """
     B2 (line 2) on show.lbl: REFUSED
       EAN-13 "Extra Mature West Country Cheddar|350 g" (template line 2) needs exactly 13 digits
@@ -571,20 +551,17 @@ test "plan saves each template's list and the refused one, and won't use their f
 
     """
 
-  Env.arguments = ["check", "run/2.csv", "small.lbl"]
-  expect main() == 0
+  expect labels("check run/2.csv small.lbl") == 0 and Log.lines.is_empty()
 
   files_before = Fs.files
-  Stdout.out.clear()
-  Env.arguments = ["plan", "p.csv", "shelf.lbl", "--out", "run"]
-  expect main() == 2 and Stdout.out == "" and Log.lines == ["labels: run: it already exists"]
+  expect labels("plan p.csv shelf.lbl --out run") == 2 and Stdout.out == ""
+  expect Log.lines == ["labels: run: it already exists"]
   expect Fs.files == files_before
 }
 
 test "a list with no products isn't written, and the others keep their numbers" {
   Fs.files["list"] = "name\nBiscuits!\n".bytes
-  Env.arguments = ["plan", "list", "tiny", "shelf", "shelf", "--out", "run"]
-  expect main() == 0 and io.list_names("run") == ["2.csv"]
+  expect labels("plan list tiny shelf shelf --out run") == 0 and io.list_names("run") == ["2.csv"]
 }
 
 test "anything with the folder's name stops plan, and is left alone" {
@@ -592,16 +569,15 @@ test "anything with the folder's name stops plan, and is left alone" {
   file_details.make_symlink("nowhere", "link")
   files_before = Fs.files
   folder = each("empty", "empty/", "list", "link", ".")
-  Env.arguments = ["plan", "list", "shelf", "--out", folder]
-  expect main() == 2 and Stdout.out == "" and Log.lines == ["labels: {folder}: it already exists"]
+  expect labels("plan list shelf --out {folder}") == 2 and Stdout.out == ""
+  expect Log.lines == ["labels: {folder}: it already exists"]
   expect Fs.files == files_before and io.list_names("empty").is_empty()
 }
 
 test "a folder that can't be made exits with 4, and there's no report" {
   Fs.denied = ["locked"]
   folder = each("list/run", "gone/run", "locked")
-  Env.arguments = ["plan", "list", "shelf", "--out", folder]
-  expect main() == 4 and Stdout.out == ""
+  expect labels("plan list shelf --out {folder}") == 4 and Stdout.out == ""
   expect Log.lines.any(line => line.starts_with("labels: {folder}: the lists can't be written: "))
 }
 
@@ -609,8 +585,8 @@ test "a folder that can't be made exits with 4, and there's no report" {
 test "a disk that fills up exits with 4, and leaves no list" {
   names_before = io.list_names(".")
   Fs.free_bytes = each(0, 10, 16, 30, 38, 76)
-  Env.arguments = ["plan", "list", "tiny", "shelf", "--out", "run"]
-  expect main() == 4 and Stdout.out == "" and io.list_names(".") == names_before
+  expect labels("plan list tiny shelf --out run") == 4 and Stdout.out == ""
+  expect io.list_names(".") == names_before
 }
 
 // Adds p.csv with costs and suppliers, two templates that print neither, and w.csv.
@@ -635,14 +611,6 @@ fn stock_costs() {
 
     """.bytes
   Fs.files["w.csv"] = "column,long,short\nname,Organic,Org\nname,Chocolate,Choc\n".bytes
-}
-
-// Runs a command line that's split at its spaces, and forgets what earlier runs printed.
-fn labels(line: Str) -> u8 {
-  Stdout.out.clear()
-  Log.lines.clear()
-  Env.arguments = line.split(' ').map(word => "{word}")
-  main()
 }
 
 const plan_without_costs = "plan p.csv shelf.lbl small.lbl --omit supplier --shorten w.csv --omit cost --out today --omit supplier"
@@ -742,8 +710,7 @@ test "a name for --omit can hold a comma, and nothing is written without --out" 
   Fs.files["p.csv"] =
     "sku,name,price,ean,\"cost, net\"\nB1,Basmati Rice,1.85,4006381333931,0.90\n".bytes
   files_before = Fs.files
-  Env.arguments = ["plan", "p.csv", "shelf.lbl", "--omit", "cost, net"]
-  expect main() == 0 and Fs.files == files_before
+  expect labels("plan p.csv shelf.lbl --omit cost,␣net") == 0 and Fs.files == files_before
   expect Stdout.out
     == "list 1 (shelf.lbl): 1 product\n1 product checked, 0 shortened, 0 won't print cleanly\n"
 }
