@@ -365,19 +365,21 @@ test "Žatec Lager prints, and each of Ž ž Ÿ „ ‚ • has its width" {
     """
 }
 
-// Adds shelf.lbl, small.lbl with the name in smaller type, and these products as p.csv.
-fn stock_groceries(rows: [Text]) {
-  for (file, points) in [("shelf.lbl", 11), ("small.lbl", 9)] {
-    Fs.files[file] = """
-      L203,580,400
-      M25,15 S{points} T"\{name}"
-      M25,120 S8 T"\{size}"
-      M555,100 Ar S22 T"£\{price}"
-      M40,215 Al H110 E"\{ean}"
-
-      """.bytes
+// Adds shelf.lbl, small.lbl with the name in smaller type, and plain.lbl, which is small.lbl with
+// no barcode.
+fn stock_templates(prints_size: Bool = false) {
+  size = if prints_size { "M25,120 S8 T\"\{size}\"\n" } else { "" }
+  price = "M555,100 Ar S22 T\"£\{price}\"\n"
+  ean = "M40,215 Al H110 E\"\{ean}\"\n"
+  templates = [("shelf.lbl", 11, ean), ("small.lbl", 9, ean), ("plain.lbl", 9, "")]
+  for (file, points, barcode) in templates {
+    Fs.files[file] = concat(["L203,580,400\nM25,15 S{points} T\"\{name}\"\n", size, price, barcode])
   }
+}
 
+// Adds the templates, with each product's size on them, and these products as p.csv.
+fn stock_groceries(rows: [Text]) {
+  stock_templates(prints_size: true)
   Fs.files["p.csv"] = "sku,name,size,price,ean\n{rows.join("\n")}\n".bytes
 }
 
@@ -589,18 +591,9 @@ test "a disk that fills up exits with 4, and leaves no list" {
   expect io.list_names(".") == names_before
 }
 
-// Adds p.csv with costs and suppliers, two templates that print neither, and w.csv.
+// Adds p.csv with costs and suppliers, the templates, which print neither, and w.csv.
 fn stock_costs() {
-  for (file, points) in [("shelf.lbl", 11), ("small.lbl", 9)] {
-    Fs.files[file] = """
-      L203,580,400
-      M25,15 S{points} T"\{name}"
-      M555,100 Ar S22 T"£\{price}"
-      M40,215 Al H110 E"\{ean}"
-
-      """.bytes
-  }
-
+  stock_templates()
   Fs.files["p.csv"] = """
     sku,cost,name,price,ean,supplier
     A1,1.10,Earl Grey Tea,2.49,0036000291452,"Leaf, Bud & Co"
@@ -772,10 +765,8 @@ test "plan's help gives --omit" {
   expect labels("plan --help") == 0 and Stdout.out.contains("--omit COLUMN")
 }
 
-const wide_name = "L203,580,400 M30,20 T\"\{name}\"\n"
-
 test "two ditto marks stop the run, and don't make one product of two" {
-  Fs.files["t.lbl"] = wide_name.bytes
+  Fs.files["t.lbl"] = name_only.bytes
   Fs.files["p.csv"] = """
     sku,name,note,cost
     A,Tea,",0.40
@@ -788,7 +779,7 @@ test "two ditto marks stop the run, and don't make one product of two" {
 }
 
 test "the first row with a line break is named, even if its column is omitted" {
-  Fs.files["t.lbl"] = wide_name.bytes
+  Fs.files["t.lbl"] = name_only.bytes
   Fs.files["p.csv"] = concat([
     "sku,name,cost,note\r\nA,\"Tea, \"\"Best\"\"\",0.40,\r\n\r\n",
     "B,Jam,0.90,\"keep\r\ncool\"\r\nC,Rice,0.70,\"top\r\nshelf\"\r\n",
@@ -886,16 +877,8 @@ test "a list whose lines end in CR alone is told how they have to end" {
   ]
 }
 
-// Adds shelf.lbl, and plain.lbl with smaller type and no barcode.
-fn stock_plain_fallback() {
-  price = "M555,100 Ar S22 T\"£\{price}\"\n"
-  Fs.files["shelf.lbl"] =
-    "L203,580,400\nM25,15 S11 T\"\{name}\"\n{price}M40,215 Al H110 E\"\{ean}\"\n".bytes
-  Fs.files["plain.lbl"] = "L203,580,400\nM25,15 S9 T\"\{name}\"\n{price}".bytes
-}
-
 test "plan names a product that it moves past a bad barcode, and still exits with 0" {
-  stock_plain_fallback()
+  stock_templates()
   Fs.files["p.csv"] = """
     sku,name,price,ean
     A1,Earl Grey Tea,2.49,5012345678900
@@ -918,7 +901,7 @@ test "plan names a product that it moves past a bad barcode, and still exits wit
 }
 
 test "bad barcodes come in the templates' order, before SHORTENED, and not for a refused product" {
-  stock_plain_fallback()
+  stock_templates()
   Fs.files["both.lbl"] = """
     L203,580,400
     M25,15 S11 T"\{name}"
@@ -1043,14 +1026,14 @@ test "a repeated --shorten is found on both sides of an --omit" {
 
 test "a template's byte order mark is named, though a product list may have one" {
   Fs.files["p.csv"] = "\u{feff}sku,name\nA,Tea\n".bytes
-  Fs.files["t.lbl"] = "\u{feff}{wide_name}".bytes
+  Fs.files["t.lbl"] = "\u{feff}{name_only}".bytes
   expect labels("{each("check", "preview", "plan")} p.csv shelf t.lbl") == 2 and Stdout.out == ""
   expect Log.lines
     == ["labels: t.lbl: it begins with a byte order mark (save it as UTF-8 without one)"]
 }
 
 test "compare reads a template with a byte order mark as the old reader does" {
-  Fs.files["t.lbl"] = "\u{feff}{wide_name}".bytes
+  Fs.files["t.lbl"] = "\u{feff}{name_only}".bytes
   expect labels("compare t.lbl") == 2 and Log.lines.is_empty()
   expect Stdout.out
     == "t.lbl\n  same     a mistake on line 1: there's no such command\n  the readers agree\n"
