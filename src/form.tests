@@ -1,9 +1,11 @@
-import ./reader
+import ./helpers { form_from, product_of }
+
+fn slot_of(content: [u8], columns: [Text]) -> Slot {
+  form_from(concat(["L203,99,99\nT\"", content, "\""]), columns).slots[0]
+}
 
 fn fill(content: [u8]) -> Text {
-  form =
-    Form(reader.read(concat(["L203,99,99\nT\"", content, "\""])), 203, ["name", "unit price", ""])
-  form.slots[0].filled(Product { line: 2, cells: [`Tea {name}`, "1.20", "x"] })
+  slot_of(content, ["name", "unit price", ""]).filled(product_of([`Tea {name}`, "1.20", "x"]))
 }
 
 test "placeholders are filled, and a cell's own braces are left alone" {
@@ -19,12 +21,8 @@ expect fill([0xa3]) fails BadContent { line: 2, trouble: :not_utf8 }
 
 test "any column can be named, and its cell lands between the literals" (name: Text, cell: Text) {
   column = "of {name.replace("}", ")")}"
-  slot = Slot {
-    box: reader.read(`L203,99,99 T""`).boxes[0],
-    pieces: split_content("<\{{column}}>", ["sku", column]),
-  }
-
-  expect slot.filled(Product { line: 2, cells: ["A1", cell] }) == "<{cell}>"
+  slot = Slot { ..slot_of("", []), pieces: split_content("<\{{column}}>", ["sku", column]) }
+  expect slot.filled(product_of(["A1", cell])) == "<{cell}>"
 }
 
 test "bad content is explained" {

@@ -1,5 +1,5 @@
 import server/scenarios { check_all_or_nothing, check_concurrent }
-import ./products { Product }
+import ./helpers { product_of }
 
 table Awkward | text: Str {
   empty       | ""
@@ -23,8 +23,7 @@ test "every cell reads back exactly, in the header too" (
   width = each(1, 2)
   columns = copy [cell_of(header), "last"][..width]
   rows = cells.map(cell => List.filled(width, cell_of(cell)))
-  placements =
-    rows.map(row => Placement { given: Product { line: 2, cells: row }, outcome: :refused })
+  placements = rows.map(row => Placement { given: product_of(row), outcome: :refused })
   expect csv.rows(text_of_list(none, placements, columns, omitted: []), ',') == [columns] + rows
 }
 
@@ -48,13 +47,13 @@ test "the columns that aren't omitted keep their order, and their cells" (
     }
   }
 
-  placement = Placement { given: Product { line: 2, cells }, outcome: :as_given(0) }
+  placement = Placement { given: product_of(cells), outcome: :as_given(0) }
   expect csv.rows(text_of_list(0, [placement], columns, omitted), ',') == [kept_columns, kept_row]
 }
 
 // A program that saves two lists in run/, with its argument as the product in each.
 fn save_argument() -> u8 {
-  given = Product { line: 2, cells: Env.args().map(argument => "{argument}") }
+  given = product_of(Env.args().map(argument => "{argument}"))
   placements = [Placement { given, outcome: :as_given(0) }, Placement { given, outcome: :refused }]
   save("run", placements, ["name"], [], 1) catch e {
     return match e {

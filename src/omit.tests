@@ -1,5 +1,4 @@
-import ./products { Product }
-import ./reader
+import ./helpers { form_from, product_of }
 
 const header: List<Text> = ["sku", "cost", "", "name", "cost, net"]
 
@@ -16,16 +15,13 @@ test "the first name that's wrong is the one that's given" {
   expect columns_named(["cost", "size", "sku"], header) fails BadName.no_column("size")
 }
 
-fn form_of(fields: Str) -> Form { Form(reader.read("L203,580,400 {fields}"), 203, header) }
+fn form_of(fields: Str) -> Form { form_from("L203,580,400 {fields}", header) }
 
-fn placed(outcome: plan.Outcome) -> Placement {
-  Placement { given: Product { line: 2, cells: header }, outcome }
-}
+fn placed(outcome: plan.Outcome) -> Placement { Placement { given: product_of(header), outcome } }
 
 test "a column is needed by any kind of field, on a template that's given a product" {
   forms = [form_of(`T"{name}"`), form_of("T\"\{name}\" {each("T", "C", "E")}\"at \{cost}\"")]
-  on_second =
-    placed(each(plan.Outcome.as_given(1), :shortened(1, Product { line: 2, cells: header })))
+  on_second = placed(each(plan.Outcome.as_given(1), :shortened(1, product_of(header))))
   placements = [placed(:as_given(0)), on_second]
   expect first_needed([4, 1, 3], forms, placements) == Needed { column: 1, template: 1 }
   expect first_needed([4, 3, 1], forms, placements) == Needed { column: 3, template: 0 }

@@ -1,12 +1,10 @@
-import ./reader
+import ./helpers { form_from, product_of }
 
 // The templates here print digits, which are 13 dots long. One has room for `room` of them.
 fn form_of(content: Str, room: Int) -> Form {
   source = "L203,300,100 Ud M{240 - 13 * room},0 S8 T\"{content}\""
-  Form(reader.read(source), 203, ["a", "b", "c"])
+  form_from(source, ["a", "b", "c"])
 }
-
-fn product_of(cells: List<Text>) -> Product { Product { line: 2, cells } }
 
 fn word(column: Size, long: Str, short: Str) -> Word { Word { column, long, short } }
 

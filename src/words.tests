@@ -1,4 +1,4 @@
-import ./reader
+import ./helpers { form_from }
 
 fn shortened(cell: Str, long: Str, short: Str) -> Text {
   Word { column: 0, long, short }.shorten(cell) else cell
@@ -55,7 +55,7 @@ fn spaced(parts: [Part]) -> Text { parts.map(part => part.text).join(" ") }
 fn read_words(text: Str) -> List<Word> {
   columns: List<Text> = ["sku", "name", "ean", "", "size"]
   sources = [`L203,99,99 T"{name}{sku}" E"{ean}"`, `L203,99,99 C"size" C"B-{sku}"`]
-  forms = sources.map(source => Form(reader.read(source), 203, columns))
+  forms = sources.map(source => form_from(source, columns))
   from_table(products.parse(text), columns, forms)
 }
 
