@@ -1,11 +1,9 @@
 #!/bin/sh
 # Runs the built program, $PROGRAM, on the samples, and then on a long list and a long template.
-set -e
+. "$(dirname "$0")"/helpers.sh
 cp "$(dirname "$0")"/../samples/* .
 
-code=0
-"$PROGRAM" check products.csv shelf.lbl bin.lbl > out || code=$?
-test "$code" = 1
+expect_exit 1 "$PROGRAM" check products.csv shelf.lbl bin.lbl
 diff - out <<'END'
 100377 (line 4) on shelf.lbl: REFUSED
   text "Extra Mature West Country Cheddar" (template line 2) crosses the right edge by 77 dots
@@ -18,12 +16,10 @@ BULK-00731 (line 6) on bin.lbl: REFUSED
 6 products checked, 4 won't print cleanly
 END
 
-"$PROGRAM" preview products.csv shelf.lbl bin.lbl --only 100318 > out
+expect_exit 0 "$PROGRAM" preview products.csv shelf.lbl bin.lbl --only 100318
 test "$(grep -c 'Crème.*Fraîche' out)" = 2
 
-code=0
-"$PROGRAM" plan products.csv shelf.lbl --shorten words.csv --out lists > out || code=$?
-test "$code" = 1
+expect_exit 1 "$PROGRAM" plan products.csv shelf.lbl --shorten words.csv --out lists
 diff - out <<'END'
 100377 (line 4) on shelf.lbl: SHORTENED
   name is now "Ex Mat West Country Cheddar"
@@ -38,7 +34,7 @@ test "$(echo lists/*)" = "lists/1.csv lists/refused.csv"
 test "$("$PROGRAM" check lists/1.csv shelf.lbl)" = "5 products checked, 0 won't print cleanly"
 sed -n '1p; 7p' products.csv | diff - lists/refused.csv
 
-"$PROGRAM" plan products.csv shelf.lbl bin.lbl > out
+expect_exit 0 "$PROGRAM" plan products.csv shelf.lbl bin.lbl
 diff - out <<'END'
 100590 (line 7) on shelf.lbl: BAD BARCODE
   EAN-13 "5012345678901" (template line 5) has the wrong check digit
@@ -49,30 +45,25 @@ END
 
 # The same six products, 50,000 times over.
 awk 'NR == 1 { print; next } { for (i = 0; i < 50000; i++) print }' products.csv > long.csv
-code=0
-"$PROGRAM" check long.csv shelf.lbl bin.lbl > out || code=$?
-test "$code" = 1
+expect_exit 1 "$PROGRAM" check long.csv shelf.lbl bin.lbl
 test "$(grep -c REFUSED out)" = 200000
 test "$(tail -n 1 out)" = "300,000 products checked, 200,000 won't print cleanly"
 
-code=0
-"$PROGRAM" plan long.csv shelf.lbl --shorten words.csv --out long > out || code=$?
-test "$code" = 1
+expect_exit 1 "$PROGRAM" plan long.csv shelf.lbl --shorten words.csv --out long
 test "$(tail -n 1 out)" = "300,000 products checked, 100,000 shortened, 50,000 won't print cleanly"
 test "$("$PROGRAM" check long/1.csv shelf.lbl)" = "250,000 products checked, 0 won't print cleanly"
 test "$(grep -c '^100590,' long/refused.csv)" = 50000
+mv out long.out
 
-"$PROGRAM" plan long.csv shelf.lbl bin.lbl > both.out
-test "$(grep -c 'BAD BARCODE' both.out)" = 50000
+expect_exit 0 "$PROGRAM" plan long.csv shelf.lbl bin.lbl
+test "$(grep -c 'BAD BARCODE' out)" = 50000
 
 # With two columns added and then omitted, the report and the numbered list are as they were.
 awk 'NR == 1 { sub(",", ",cost,"); print $0 ",supplier"; next }
   { sub(",", ",0.40,"); print $0 ",\"Leaf, Bud & Co\"" }' long.csv > costs.csv
-code=0
-"$PROGRAM" plan costs.csv shelf.lbl --shorten words.csv --out shop --omit cost --omit supplier \
-  > shop.out || code=$?
-test "$code" = 1
-cmp out shop.out
+expect_exit 1 "$PROGRAM" plan costs.csv shelf.lbl --shorten words.csv --out shop \
+  --omit cost --omit supplier
+cmp long.out out
 cmp long/1.csv shop/1.csv
 grep -e '^sku,' -e '^100590,' costs.csv | cmp - shop/refused.csv
 
@@ -80,5 +71,5 @@ awk 'BEGIN {
   print "L300,9999,9999"
   for (i = 0; i < 100000; i++) printf "R%d J%d,%d T\"a\"\n", i % 4 * 90, i % 97, i % 89
 }' > long.lbl
-"$PROGRAM" compare long.lbl > out
+expect_exit 0 "$PROGRAM" compare long.lbl
 test "$(grep -c '^  same     line' out)" = 100000
