@@ -1,30 +1,13 @@
 // These tests run the real main, and the real C module, on a fake disk.
 import file_details
-import system { FakeDisk, FakeEnv, FakeLog, FakeStdout }
-import unix
 import ./old_module { OldModule }
 import ./reader
 
-const shelf = `L203,300,100 Ud M10,10 S8 T"{name}"`
-
-fn stockroom() -> FakeDisk {
-  var disk = FakeDisk.new()
-  disk.files["shelf"] = shelf.bytes
-  disk.files["broken"] = "L203,300,100\nR45".bytes
-  disk.files["tiny"] = `L203,100,100 Ud S8 T"{name}"`.bytes
-  disk.files["list"] = "sku,name\nA1,Tea\nB2,Extra strong breakfast tea\nC3,Biscuits!\n".bytes
-  disk
-}
-
-with Env = FakeEnv.new(),
-  Fs, Disk, FileInfo, FileControl = stockroom(),
-  Process = unix.FakeProcess.new(),
-  Log = FakeLog.new(),
-  Stdout, Console = FakeStdout.new()
+with main
 
 // Runs a command line, and forgets what earlier runs printed. The line is split at its spaces, so
 // write ␣ for one that's inside an argument.
-fn labels(line: Str) -> u8 {
+pub fn labels(line: Str) -> u8 {
   Stdout.out.clear()
   Log.lines.clear()
   Env.arguments = line.split(' ').map(word => word.replace("␣", " "))
@@ -32,37 +15,10 @@ fn labels(line: Str) -> u8 {
 }
 
 // Makes the old reader turn the next template's first box.
-fn turn_old_box() {
+pub fn turn_old_box() {
   var turned = reader.read(shelf)
   turned.boxes[0].rotation = :south
   OldModule.read.answer_next(turned)
-}
-
-test "compare lists every box" {
-  expect labels("compare shelf") == 0
-  expect Stdout.out == """
-    shelf
-      same     label of 240 x 80 dots
-      same     line 1: text at 10,10, turned 0, left, 22 high, W2: "\{name}"
-      the readers agree
-
-    """
-}
-
-test "compare goes on after a broken template, and exits with 2" {
-  expect labels("compare broken shelf") == 2
-  expect Stdout.out.contains("same     a mistake on line 2") and Stdout.out.contains("240 x 80")
-}
-
-test "compare exits with 3 if the readers disagree, whatever comes later" {
-  turn_old_box()
-  expect labels("compare shelf {each("broken", "gone")}") == 3
-  expect Stdout.out.contains("THE READERS DISAGREE")
-}
-
-test "compare names a missing file, and goes on" {
-  expect labels("compare gone shelf") == 2 and Log.lines == ["labels: gone: no such file or folder"]
-  expect Stdout.out.contains("the readers agree")
 }
 
 test "check names each product that won't print cleanly, on each template" {
@@ -198,12 +154,6 @@ test "a lone CR is named wherever it is, even where it's also another mistake" {
   expect Log.lines[0].starts_with("labels: shelf: a CR")
 }
 
-test "compare still reads a template whose lines end in CR alone" {
-  Fs.files["old.lbl"] = "L203,580,400 ; hi\rM20,20 T\"\{name}\"\r".bytes
-  expect labels("compare old.lbl") == 0
-  expect Stdout.out == "old.lbl\n  same     label of 464 x 320 dots\n  the readers agree\n"
-}
-
 table LineEnd | text: Str {
   lf          | "\n"
   crlf        | "\r\n"
@@ -256,11 +206,6 @@ test "a template with no fields stops the run, wherever it's named" {
   (first, second) = each(("shelf", "bare"), ("bare", "shelf"))
   expect labels("{each("check", "preview", "plan")} list {first} {second}") == 2
   expect Stdout.out == "" and Log.lines == ["labels: bare: it has no fields"]
-}
-
-test "compare still reads a template with no fields" {
-  Fs.files["bare"] = "L203,580,400".bytes
-  expect labels("compare bare") == 0
 }
 
 test "blank text is a field, and a line of two quotes is a product" {
@@ -459,8 +404,6 @@ test "plan shortens only what fits nowhere, and refuses a product with its cells
   expect labels("plan p.csv shelf.lbl small.lbl --shorten w.csv") == 1
   expect Stdout.out == long_groceries_report
 }
-
-const name_only = "L203,400,200\nM20,20 S10 T\"\{name}\"\n"
 
 test "each row works on the result of those before, until the product fits" {
   Fs.files["p.csv"] =
@@ -1030,13 +973,6 @@ test "a template's byte order mark is named, though a product list may have one"
   expect labels("{each("check", "preview", "plan")} p.csv shelf t.lbl") == 2 and Stdout.out == ""
   expect Log.lines
     == ["labels: t.lbl: it begins with a byte order mark (save it as UTF-8 without one)"]
-}
-
-test "compare reads a template with a byte order mark as the old reader does" {
-  Fs.files["t.lbl"] = "\u{feff}{name_only}".bytes
-  expect labels("compare t.lbl") == 2 and Log.lines.is_empty()
-  expect Stdout.out
-    == "t.lbl\n  same     a mistake on line 1: there's no such command\n  the readers agree\n"
 }
 
 type Encoding = utf8 | utf16_be | utf16_le | utf32_be | utf32_le
