@@ -51,6 +51,22 @@ test "check gives every reason for a refusal" {
     """
 }
 
+test "text may touch a barcode's margin, but not enter it, and the margin has to be on the label" {
+  Fs.files["p.csv"] = "sku,n\nA,12\n".bytes
+  Fs.files["touch.lbl"] = "L254,400,200 Ud\nM100,60 H50 C\"\{sku}\"\nM212,70 T\"\{\{\{n}}\"\n".bytes
+  Fs.files["enter.lbl"] = "L254,400,200 Ud\nM100,60 H50 C\"\{sku}\"\nM211,70 T\"\{\{\{n}}\"\n".bytes
+  Fs.files["edge.lbl"] = "L254,400,200 Ud\nM19,3 H50 C\"\{sku}\"\n".bytes
+  expect labels("check p.csv touch.lbl enter.lbl edge.lbl") == 1
+  expect Stdout.out == """
+    A (line 2) on enter.lbl: REFUSED
+      text "\{12}" (template line 3) enters the blank margin of Code 128 "A" (template line 2)
+    A (line 2) on edge.lbl: REFUSED
+      the blank margin of Code 128 "A" (template line 2) crosses the left edge by 1 dot and the top edge by 1 dot
+    1 product checked, 1 won't print cleanly
+
+    """
+}
+
 test "a barcode passes at the least size, and is refused just below it" {
   templates = [
     ("e204.lbl", "L204,580,400", `E"{ean}"`),
@@ -151,6 +167,65 @@ test "preview draws every label, refused or not" {
   expect Stdout.out.ends_with("{preview.legend}\n3 products checked, 1 won't print cleanly\n")
 }
 
+test "preview prints each label's verdict and picture, and then the legend" {
+  Fs.files["p.csv"] = """
+    sku,name,price
+    A1,Oat Biscuits,0.95
+    B2,Extra Mature West Country Cheddar,1249.00
+
+    """.bytes
+  Fs.files["t.lbl"] = """
+    L203,500,250
+    M20,15 S10 T"\{name}"
+    M50,100 H100 C"\{sku}"
+    M480,120 Ar S16 T"£\{price}"
+
+    """.bytes
+  expect labels("preview p.csv t.lbl") == 1
+  expect Stdout.out == """
+    A1 (line 2) on t.lbl: ok
+    ┌─────────────────────────────────────────────────────────┐
+    │                                                         │
+    │  ·Oat······Biscuits····                                 │
+    │  ······················                                 │
+    │                                                         │
+    │                                                         │
+    │   ░░░░░░░░░░░░░░░░░░░░░░                                │
+    │   ░░░▌▌▌▌▌▌▌▌▌▌▌▌▌▌▌▌░░░                                │
+    │   ░░░▌▌▌▌▌▌▌▌▌▌▌▌▌▌▌▌░░░             ·················  │
+    │   ░░░▌▌▌▌▌▌▌▌▌▌▌▌▌▌▌▌░░░             ······£0.95······  │
+    │   ░░░▌▌▌▌▌▌▌▌▌▌▌▌▌▌▌▌░░░             ·················  │
+    │   ░░░▌▌▌▌▌▌▌▌▌▌▌▌▌▌▌▌░░░                                │
+    │   ░░░░░░░░░░░░░░░░░░░░░░                                │
+    │                                                         │
+    │                                                         │
+    └─────────────────────────────────────────────────────────┘
+
+    B2 (line 3) on t.lbl: REFUSED
+      text "Extra Mature West Country Cheddar" (template line 2) crosses the right edge by 82 dots
+    ┌─────────────────────────────────────────────────────────┐
+    │                                                         │
+    │  ··Extra·······Mature·······West·······Country·······Ch·!
+    │  ·······················································!
+    │                                                         │
+    │                                                         │
+    │   ░░░░░░░░░░░░░░░░░░░░░░                                │
+    │   ░░░▌▌▌▌▌▌▌▌▌▌▌▌▌▌▌▌░░░                                │
+    │   ░░░▌▌▌▌▌▌▌▌▌▌▌▌▌▌▌▌░░░  ····························  │
+    │   ░░░▌▌▌▌▌▌▌▌▌▌▌▌▌▌▌▌░░░  ··········£1249.00··········  │
+    │   ░░░▌▌▌▌▌▌▌▌▌▌▌▌▌▌▌▌░░░  ····························  │
+    │   ░░░▌▌▌▌▌▌▌▌▌▌▌▌▌▌▌▌░░░                                │
+    │   ░░░░░░░░░░░░░░░░░░░░░░                                │
+    │                                                         │
+    │                                                         │
+    └─────────────────────────────────────────────────────────┘
+
+    · text's box   ▌ ▀ bars   ░ blank margin   # clash   ! edge is crossed
+    2 products checked, 1 won't print cleanly
+
+    """
+}
+
 test "preview refuses a barcode that's too small, and still draws it" {
   Fs.files["shelf"] = `L300,580,400 M50,50 Ud H1 E"5012345678900"`.bytes
   expect labels("preview list shelf --only A1") == 1 and Stdout.out.contains("▌▌")
@@ -174,4 +249,120 @@ test "--only keeps every product of that name, and no longer name" {
 test "preview refuses a product that isn't in the list" {
   expect labels("preview list shelf --only Z9") == 2
   expect Log.lines == [`labels: list: no product is named "Z9"`]
+}
+
+test "a tall label is drawn narrow, unless it has a clash" {
+  Fs.files["p.csv"] = "sku,price\nA1,0.95\nB2,1249.00\n".bytes
+  Fs.files["strip.lbl"] = """
+    L203,250,600
+    M30,20 S10 T"£\{price}"
+    M200,200 R90 S6 T"\{sku} \{price}"
+
+    """.bytes
+  Fs.files["clash.lbl"] = "L203,250,300\nM30,20 S10 T\"£\{price}\"\nJ0,30 T\"\{sku}\"\n".bytes
+  expect labels("preview p.csv strip.lbl clash.lbl --only B2") == 1
+  expect Stdout.out == """
+    B2 (line 3) on strip.lbl: ok
+    ┌─────────────────────────┐
+    │                         │
+    │                         │
+    │   ···············       │
+    │   ···£1249.00····       │
+    │   ···············       │
+    │   ···············       │
+    │                         │
+    │                         │
+    │                         │
+    │                         │
+    │                         │
+    │                         │
+    │                         │
+    │                         │
+    │                         │
+    │                         │
+    │                         │
+    │                         │
+    │                         │
+    │                         │
+    │                  B·     │
+    │                  2·     │
+    │                  ··     │
+    │                  1·     │
+    │                  2·     │
+    │                  4·     │
+    │                  9·     │
+    │                  .·     │
+    │                  0·     │
+    │                  0·     │
+    │                  ··     │
+    │                         │
+    │                         │
+    │                         │
+    │                         │
+    │                         │
+    │                         │
+    │                         │
+    │                         │
+    │                         │
+    │                         │
+    │                         │
+    │                         │
+    │                         │
+    │                         │
+    │                         │
+    │                         │
+    │                         │
+    │                         │
+    │                         │
+    │                         │
+    │                         │
+    │                         │
+    │                         │
+    │                         │
+    │                         │
+    │                         │
+    │                         │
+    │                         │
+    │                         │
+    └─────────────────────────┘
+
+    B2 (line 3) on clash.lbl: REFUSED
+      text "£1249.00" (template line 2) collides with text "B2" (template line 3)
+    ┌──────────────────────────────────────────────────┐
+    │                                                  │
+    │                                                  │
+    │      ······························              │
+    │      ···········£1249.00···········              │
+    │      ······························              │
+    │      #########·····················              │
+    │      ···B2····                                   │
+    │      ·········                                   │
+    │      ·········                                   │
+    │                                                  │
+    │                                                  │
+    │                                                  │
+    │                                                  │
+    │                                                  │
+    │                                                  │
+    │                                                  │
+    │                                                  │
+    │                                                  │
+    │                                                  │
+    │                                                  │
+    │                                                  │
+    │                                                  │
+    │                                                  │
+    │                                                  │
+    │                                                  │
+    │                                                  │
+    │                                                  │
+    │                                                  │
+    │                                                  │
+    │                                                  │
+    └──────────────────────────────────────────────────┘
+
+    · text's box   ▌ ▀ bars   ░ blank margin   # clash   ! edge is crossed
+    1 product checked, 1 won't print cleanly
+
+    """
 }

@@ -24,6 +24,34 @@ test "compare names a missing file, and goes on" {
   expect Stdout.out.contains("the readers agree")
 }
 
+test "compare gives each template's boxes with their settings, or its first mistake" {
+  Fs.files["turns.lbl"] = """
+    L300,500,250 ; settings last
+    M100,50 R90 S12 Ac T"\{name}"
+    N J15,-5 Ui H25 W3 C"6"" \{sku}"
+    Ud R270 J7,3 Ar E"\{ean}"
+
+    """.bytes
+  Fs.files["broken.lbl"] = "L203,580,400\nM30,20 T\"a\"\nR45\n".bytes
+  Fs.files["mark.lbl"] = "\u{feff}L203,580,400 T\"a\"\n".bytes
+  expect labels("compare turns.lbl broken.lbl mark.lbl") == 2
+  expect Stdout.out == """
+    turns.lbl
+      same     label of 591 x 295 dots
+      same     line 2: text at 118,59, turned 90, center, 50 high, W2: "\{name}"
+      same     line 3: Code 128 at 64,77, turned 90, center, 75 high, W3: "6" \{sku}"
+      same     line 4: EAN-13 at 67,70, turned 270, right, 75 high, W3: "\{ean}"
+      the readers agree
+    broken.lbl
+      same     a mistake on line 3: a value is missing, malformed or out of range
+      the readers agree
+    mark.lbl
+      same     a mistake on line 1: there's no such command
+      the readers agree
+
+    """
+}
+
 test "compare exits with 3 if the readers disagree, whatever comes later" {
   turn_old_box()
   expect labels("compare shelf {each("broken", "gone")}") == 3

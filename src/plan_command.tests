@@ -277,6 +277,22 @@ test "changed cells are reported from left to right, whatever the order of the r
   )
 }
 
+test "WORDS can change the first column, and a `short` of one space can blank a cell" {
+  Fs.files["p.csv"] = "name,note\nExtra Mature West Country Cheddar,keep cool\nTea,Łódź\n".bytes
+  Fs.files["t.lbl"] = "L203,400,200\nM20,20 T\"\{name}\"\nN T\"\{note}\"\n".bytes
+  Fs.files["w.csv"] = "\u{feff}column,long,short\nnote,cool,c\nnote,Łódź, \nname,Extra Mature West Country,Ex Mat\n".bytes
+  expect labels("plan p.csv t.lbl --shorten w.csv") == 0
+  expect Stdout.out == """
+    Extra Mature West Country Cheddar (line 2) on t.lbl: SHORTENED
+      name is now "Ex Mat Cheddar"
+    Tea (line 3) on t.lbl: SHORTENED
+      note is now " "
+    list 1 (t.lbl): 2 products
+    2 products checked, 2 shortened, 0 won't print cleanly
+
+    """
+}
+
 test "a bad list of words stops plan, even if no product needs it" {
   stock_groceries(["A1,Earl Grey Tea,80 bags,2.49,5012345678900"])
   Fs.files["bin.lbl"] = "L300,500,250\nM250,70 Ac W3 C\"B-\{sku}\"\n".bytes
@@ -477,6 +493,14 @@ test "the names for --omit are looked at after WORDS, and before FOLDER" {
   expect Log.lines[0].starts_with("labels: --omit: ")
 }
 
+test "a column that's missing for WORDS is named before one that's missing for --omit" {
+  Fs.files["p.csv"] = "sku,name,cost\nA1,Tea,1.10\n".bytes
+  Fs.files["t.lbl"] = "L203,400,200\nM20,20 T\"\{name}\"\n".bytes
+  Fs.files["w.csv"] = "column,long,short\nname,Tea,T\n\nName,Organic,Org\n".bytes
+  expect labels("plan p.csv t.lbl --shorten w.csv --omit Cost") == 2 and Stdout.out == ""
+  expect Log.lines == [`labels: w.csv: line 4: the product list has no column named "Name"`]
+}
+
 test "a name for --omit can hold a comma, and nothing is written without --out" {
   stock_costs()
   Fs.files["p.csv"] =
@@ -492,6 +516,42 @@ test "a template can print an omitted column only if it's given no product" {
   expect labels("plan list sku.lbl shelf --omit name --out run") == 0
   expect io.list_names("run") == ["1.csv"] and io.read_text("run/1.csv") == "sku\nA1\nB2\nC3\n"
   expect labels("plan list shelf sku.lbl --omit name --out other") == 2 and not io.exists("other")
+}
+
+fn stock_name_and_cost_templates() {
+  Fs.files["name.lbl"] = "L203,400,200\nM20,20 T\"\{name}\"\nN T\"£\{price}\"\n".bytes
+  Fs.files["cost.lbl"] = "L203,400,200\nM20,20 T\"\{sku} \{cost}\"\n".bytes
+}
+
+test "repeated products and empty cells fit the first template, so no list needs the cost" {
+  stock_name_and_cost_templates()
+  Fs.files["p.csv"] = """
+    sku,name,price,cost
+    A1,Tea,2.49,1.10
+    A1,Tea,2.99,1.10
+    B2,Jam,,0.90
+    ,,,
+
+    """.bytes
+  expect labels("plan p.csv name.lbl cost.lbl --omit cost") == 0
+  expect Stdout.out == """
+    list 1 (name.lbl): 4 products
+    list 2 (cost.lbl): 0 products
+    4 products checked, 0 shortened, 0 won't print cleanly
+
+    """
+}
+
+test "a later template that needs an omitted column is named, with its list" {
+  stock_name_and_cost_templates()
+  Fs.files["p.csv"] = """
+    sku,name,price,cost
+    A1,Tea,2.49,1.10
+    C3,Extra Mature West Country Cheddar,4.75,2.95
+
+    """.bytes
+  expect labels("plan p.csv name.lbl cost.lbl --omit cost") == 2 and Stdout.out == ""
+  expect Log.lines == [`labels: --omit: cost.lbl prints the column "cost", so list 2 needs it`]
 }
 
 type CellLength = Int where 0 <= it <= 30
