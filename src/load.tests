@@ -1,5 +1,4 @@
 // These tests run the commands on files that are wrong, or nearly so.
-import io
 import ./main { labels, name_only, shelf, turn_old_box }
 
 with main

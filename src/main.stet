@@ -5,23 +5,20 @@
 //
 // Reads the files that the command line names, prints the answers and chooses the exit code.
 import cli
-import csv
 import file_trees
 import io
 import printf
 import system { Stdout }
-import ./compare { Disagreement }
+import ./compare
+import ./exit { Stopped, bad_file }
 import ./form { Form }
 import ./lists
-import ./old_module { OldModule }
+import ./load { load_form, load_products, load_words, read_file }
 import ./omit
 import ./plan { Placement }
 import ./preview
 import ./products { Product, ProductList }
-import ./reader
 import ./report
-import ./syntax
-import ./template { Mistake }
 import ./verdict { Verdict, bad_barcodes, has_bad_barcode, is_clean }
 import ./words { Word }
 
@@ -60,107 +57,11 @@ Planning is cli.Cli {
   shorten as "--shorten WORDS", out as "--out FOLDER", omit as "--omit COLUMN"
 }
 
-// If a run has several outcomes, the highest code wins.
-const all_clean: u8 = 0
-const label_refused: u8 = 1
-const bad_input: u8 = 2
-const readers_disagree: u8 = 3
-const output_lost: u8 = 4
-
-// A run that stops early can't be taken for one that judged every label.
-type Stopped { exit_code: u8, message: Text } where exit_code >= 2
-
-fn Stopped.report(self) -> u8 {
-  io.report(@exit_code, "labels: {system.unquoted_line(@message)}")
-}
-
 // Templates and product lists are other people's text, which mustn't control the terminal.
 fn print(line: Str) {
   claim Console.print(printf.replace_control_chars(line)) called
 
   Console.print(printf.replace_control_chars(line))
-}
-
-fn read_file(file: cli.File) -> List<u8> {
-  io.read(file.path()) catch e {
-    fail Stopped { exit_code: bad_input, message: "{e.unquoted()}" }
-  }
-}
-
-fn bad_file(file: cli.File, why: Str) -> Stopped {
-  Stopped { exit_code: bad_input, message: "{file}: {why}" }
-}
-
-fn load_table(file: cli.File) -> ProductList {
-  bytes = read_file(file)
-  text = bytes.utf8() else fail bad_file(file, "it isn't UTF-8")
-  products.parse(text) catch e {
-    fail bad_file(file, match e {
-      products.LineBreak(found) => found.description()
-      csv.ParseError(mistake) => "{mistake}"
-    })
-  }
-}
-
-fn load_products(file: cli.File) -> ProductList {
-  claim if succeeds {
-    any io.read(path, _) returned bytes { path == file.path() and result.has_rows_of(bytes) }
-  }
-
-  list = load_table(file)
-  if list.products.is_empty() { fail bad_file(file, "it has no products") }
-  list
-}
-
-fn load_words(file: cli.File, columns: [Text], forms: [Form]) -> List<Word> {
-  table = load_table(file)
-  words.from_table(table, columns, forms) catch e { fail bad_file(file, e.description()) }
-}
-
-fn load_form(file: cli.File, columns: [Text]) -> Form {
-  // The form has exactly the boxes that both readers make of this file, and the file's dpi.
-  claim if succeeds {
-    any io.read(path, _) returned source {
-      path == file.path()
-        and any OldModule.read(asked) returned theirs {
-          asked == source
-            and reader.read(source) returned theirs
-            and reader.read_dpi(source) returned result.dpi
-            and result.is_made_from(theirs, columns)
-        }
-    }
-  }
-
-  // Its lines end where an editor shows that they do, so no comment can hide the next one.
-  claim if succeeds {
-    any io.read(path, _) returned source { path == file.path() and syntax.has_no_lone_cr(source) }
-  }
-
-  source = read_file(file)
-  if syntax.has_byte_order_mark(source) {
-    fail bad_file(file, "it begins with a byte order mark (save it as UTF-8 without one)")
-  }
-
-  if syntax.line_of_lone_cr(source) is some(line) {
-    fail bad_file(
-      file,
-      "a CR isn't followed by an LF, on line {line} (a line has to end in LF or CRLF)",
-    )
-  }
-
-  template = compare.agreed_template(source) catch e {
-    fail match e {
-      Mistake(mistake) => bad_file(file, mistake.description())
-      Disagreement(_) => Stopped {
-        exit_code: readers_disagree,
-        message: "{file}: the new and old readers disagree, and `labels compare` shows where",
-      }
-    }
-  }
-
-  if template.boxes.is_empty() { fail bad_file(file, "it has no fields") }
-  dpi = reader.read_dpi(source) catch e { fail bad_file(file, e.description()) }
-  Form(template, dpi, columns) catch e { fail bad_file(file, e.description()) }
 }
 
 // Every file is read before anything is printed, so a bad one can't leave half a report.
@@ -239,7 +140,7 @@ fn report_products(
 
   if is_preview { print(preview.legend) }
   print(report.summary(refused_count, products.size))
-  if refused_count == 0 { all_clean } else { label_refused }
+  if refused_count == 0 { exit.all_clean } else { exit.label_refused }
 }
 
 // Returns true if any of its labels is refused.
@@ -364,7 +265,9 @@ fn run_plan(products_file: cli.File, templates: [cli.File], planning: Planning) 
   report_plan(placements, list.columns, forms, templates)
 }
 
-fn bad_omit(why: Str) -> Stopped { Stopped { exit_code: bad_input, message: "--omit: {why}" } }
+fn bad_omit(why: Str) -> Stopped {
+  Stopped { exit_code: exit.bad_input, message: "--omit: {why}" }
+}
 
 fn save_lists(
   folder: cli.File,
@@ -377,7 +280,7 @@ fn save_lists(
     fail match e {
       lists.FolderExists(_) => bad_file(folder, "it already exists")
       lists.Unwritable(unwritable) => Stopped {
-        exit_code: output_lost,
+        exit_code: exit.output_lost,
         message: "{folder}: the lists can't be written: {unwritable.why}",
       }
     }
@@ -447,7 +350,7 @@ fn report_plan(
   shortened_count = placements.count(placement => placement.outcome is :shortened(_, _))
   refused_count = placements.count(placement => placement.outcome is :refused)
   print(report.plan_summary(shortened_count, refused_count, placements.size))
-  if refused_count == 0 { all_clean } else { label_refused }
+  if refused_count == 0 { exit.all_clean } else { exit.label_refused }
 }
 
 // Prints a block for each template before the chosen one that has any.
@@ -493,7 +396,7 @@ fn run_compare(templates: [cli.File]) -> u8 {
   claim every file in templates { read_file(file) called }
   claim after read_file(_) returned source { compare.both_readers(source) called }
 
-  var exit_code = all_clean
+  var exit_code = exit.all_clean
   for file in templates {
     source = read_file(file) catch e {
       exit_code = max(exit_code, e.report())
@@ -503,8 +406,8 @@ fn run_compare(templates: [cli.File]) -> u8 {
     comparison = compare.both_readers(source)
     print("{file}")
     for line in comparison.report() { print("  {line}") }
-    if comparison.by_new is :refused(_) { exit_code = max(exit_code, bad_input) }
-    if not comparison.is_same() { exit_code = readers_disagree }
+    if comparison.by_new is :refused(_) { exit_code = max(exit_code, exit.bad_input) }
+    if not comparison.is_same() { exit_code = exit.readers_disagree }
   }
 
   exit_code
@@ -540,7 +443,7 @@ fn run(command: Command) -> u8 {
 // Without this, a list of refusals that was cut short would exit with 1, just like a whole one.
 fn flush_output() {
   if Stdout.flush() is :failed(_) {
-    fail Stopped { exit_code: output_lost, message: "the output is incomplete" }
+    fail Stopped { exit_code: exit.output_lost, message: "the output is incomplete" }
   }
 }
 
