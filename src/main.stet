@@ -7,7 +7,6 @@
 import cli
 import file_trees
 import io
-import printf
 import system { Stdout }
 import ./compare
 import ./exit { Stopped, bad_file }
@@ -18,8 +17,8 @@ import ./omit
 import ./plan { Placement }
 import ./preview
 import ./products { Product, ProductList }
-import ./report
-import ./verdict { Verdict, bad_barcodes, has_bad_barcode, is_clean }
+import ./report { was_named, was_warned_of }
+import ./verdict { has_bad_barcode, is_all_clean, is_clean }
 import ./words { Word }
 
 // Files are only ever written into a new folder, which doesn't take the place of anything.
@@ -55,13 +54,6 @@ Selection is cli.Cli { only as "--only PRODUCT" }
 
 Planning is cli.Cli {
   shorten as "--shorten WORDS", out as "--out FOLDER", omit as "--omit COLUMN"
-}
-
-// Templates and product lists are other people's text, which mustn't control the terminal.
-fn print(line: Str) {
-  claim Console.print(printf.replace_control_chars(line)) called
-
-  Console.print(printf.replace_control_chars(line))
 }
 
 // Every file is read before anything is printed, so a bad one can't leave half a report.
@@ -104,18 +96,6 @@ fn run_labels(products_file: cli.File, templates: [cli.File], only: Text?, is_pr
   report_products(list.products, forms, templates, is_preview)
 }
 
-spec fn is_all_clean(forms: [Form], product: Product) -> Bool {
-  every form in forms { is_clean(form, product) }
-}
-
-// The line that refuses this product on this template was printed.
-spec fn was_named(product: Product, template: cli.File) -> Bool {
-  name = product.cells.first() else ""
-  any print(line) returned _ {
-    line == "{name} (line {product.line}) on {template}: REFUSED"
-  }
-}
-
 fn report_products(
   products: [Product],
   forms: [Form],
@@ -135,55 +115,12 @@ fn report_products(
 
   var refused_count = 0
   for product in products {
-    if report_product(product, forms, templates, is_preview) { refused_count += 1 }
+    if report.print_verdicts(product, forms, templates, is_preview) { refused_count += 1 }
   }
 
-  if is_preview { print(preview.legend) }
-  print(report.summary(refused_count, products.size))
+  if is_preview { report.print(preview.legend) }
+  report.print(report.summary(refused_count, products.size))
   if refused_count == 0 { exit.all_clean } else { exit.label_refused }
-}
-
-// Returns true if any of its labels is refused.
-fn report_product(
-  product: Product,
-  forms: [Form],
-  templates: [cli.File],
-  is_preview: Bool,
-) -> Bool {
-  require forms.size == templates.size
-  claim result == not is_all_clean(forms, product)
-
-  // No label is shown with the wrong verdict, and no refused one is left out.
-  claim before print_label(title, verdict, _) {
-    any at, form in forms {
-      title == "{product.title()} on {templates[at]}"
-        and verdict.faults.is_empty() == is_clean(form, product)
-    }
-  }
-
-  claim every at, form in forms { is_clean(form, product) or was_named(product, templates[at]) }
-
-  var is_refused = false
-  for at, form in forms {
-    verdict = Verdict(form, product)
-    if not verdict.faults.is_empty() { is_refused = true }
-    if is_preview or not verdict.faults.is_empty() {
-      print_label("{product.title()} on {templates[at]}", verdict, is_preview)
-    }
-  }
-
-  is_refused
-}
-
-fn print_label(title: Str, verdict: Verdict, is_preview: Bool) {
-  claim print("{title}: {if verdict.faults.is_empty() { "ok" } else { "REFUSED" }}") called
-
-  print("{title}: {if verdict.faults.is_empty() { "ok" } else { "REFUSED" }}")
-  for fault in verdict.faults { print("  {report.describe(fault, verdict.label)}") }
-  if is_preview {
-    for line in preview.draw(verdict.label) { print(line) }
-    print("")
-  }
 }
 
 // The lists are saved before anything is printed, so a run that can't save them has no report.
@@ -253,9 +190,7 @@ fn run_plan(products_file: cli.File, templates: [cli.File], planning: Planning) 
 
   placements = plan.place_all(list.products, forms, word_list)
   if omit.first_needed(omitted, forms, placements) is some(needed) {
-    fail bad_omit(
-      "{templates[needed.template]} prints the column \"{list.columns[needed.column]}\", so list {needed.template + 1} needs it"
-    )
+    fail bad_omit(needed.description(list.columns, templates))
   }
 
   if planning.out is some(folder) {
@@ -287,14 +222,6 @@ fn save_lists(
   }
 }
 
-// The line that says that this product has a bad barcode on this template was printed.
-spec fn was_warned_of(product: Product, template: cli.File) -> Bool {
-  name = product.cells.first() else ""
-  any print(line) returned _ {
-    line == "{name} (line {product.line}) on {template}: BAD BARCODE"
-  }
-}
-
 fn report_plan(
   placements: [Placement],
   columns: [Text],
@@ -315,7 +242,7 @@ fn report_plan(
   claim every placement in placements {
     if placement.outcome is :shortened(at, product) {
       at < templates.size
-        and print_shortened(placement.given, product, columns, templates[at]) called
+        and report.print_shortened(placement.given, product, columns, templates[at]) called
     }
   }
 
@@ -332,53 +259,26 @@ fn report_plan(
 
   for placement in placements {
     if placement.template() is some(chosen) {
-      print_bad_barcodes(placement.given, chosen, forms, templates)
+      report.print_bad_barcodes(placement.given, chosen, forms, templates)
     }
 
     match placement.outcome {
       :as_given(_) => {}
-      :shortened(at, product) => print_shortened(placement.given, product, columns, templates[at])
-      :refused => _ = report_product(placement.given, forms, templates, is_preview: false)
+      :shortened(at, product) =>
+        report.print_shortened(placement.given, product, columns, templates[at])
+      :refused => _ = report.print_verdicts(placement.given, forms, templates, is_preview: false)
     }
   }
 
   for at, template in templates {
     count = placements.count(placement => placement.template() == at)
-    print("list {at + 1} ({template}): {count.with_noun("product", "products")}")
+    report.print(report.list_total(at, template, count))
   }
 
   shortened_count = placements.count(placement => placement.outcome is :shortened(_, _))
   refused_count = placements.count(placement => placement.outcome is :refused)
-  print(report.plan_summary(shortened_count, refused_count, placements.size))
+  report.print(report.plan_summary(shortened_count, refused_count, placements.size))
   if refused_count == 0 { exit.all_clean } else { exit.label_refused }
-}
-
-// Prints a block for each template before the chosen one that has any.
-fn print_bad_barcodes(product: Product, chosen: Size, forms: [Form], templates: [cli.File]) {
-  require chosen < forms.size == templates.size
-  claim every at in 0..chosen {
-    if has_bad_barcode(forms[at], product) { was_warned_of(product, templates[at]) }
-  }
-
-  for at in 0..chosen {
-    barcodes = bad_barcodes(forms[at], product)
-    if barcodes.is_empty() { continue }
-    print("{product.title()} on {templates[at]}: BAD BARCODE")
-    for barcode in barcodes { print("  {report.describe_unprintable(barcode)}") }
-  }
-}
-
-fn print_shortened(given: Product, shortened: Product, columns: [Text], template: cli.File) {
-  claim print("{given.title()} on {template}: SHORTENED") called
-  claim every column, cell in shortened.cells {
-    cell == given.cells.get(column)
-      or column < columns.size and print("  {columns[column]} is now \"{cell}\"") called
-  }
-
-  print("{given.title()} on {template}: SHORTENED")
-  for column, cell in shortened.cells {
-    if cell != given.cells[column] { print("  {columns[column]} is now \"{cell}\"") }
-  }
 }
 
 fn run_compare(templates: [cli.File]) -> u8 {
@@ -404,8 +304,8 @@ fn run_compare(templates: [cli.File]) -> u8 {
     }
 
     comparison = compare.both_readers(source)
-    print("{file}")
-    for line in comparison.report() { print("  {line}") }
+    report.print("{file}")
+    for line in comparison.report() { report.print("  {line}") }
     if comparison.by_new is :refused(_) { exit_code = max(exit_code, exit.bad_input) }
     if not comparison.is_same() { exit_code = exit.readers_disagree }
   }

@@ -1,5 +1,6 @@
 // The columns that `plan --omit` leaves out of the numbered lists.
 
+import cli
 import ./form { Form }
 import ./plan { Placement }
 
@@ -36,6 +37,11 @@ pub fn columns_named(names: [Text], columns: [Text]) -> List<Size> {
 
 // This template's list couldn't be printed without this column.
 pub data Needed { column: Size, template: Size }
+
+pub fn Needed.description(self, columns: [Text], templates: [cli.File]) -> Text {
+  "{templates[@template]} prints the column \"{columns[@column]}\", "
+    + "so list {@template + 1} needs it"
+}
 
 // No placeholder of a product's template stands for an omitted column.
 pub spec fn keeps_what_prints(omitted: [Size], forms: [Form], placements: [Placement]) -> Bool {

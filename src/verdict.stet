@@ -43,6 +43,10 @@ pub spec fn is_clean(form: Form, product: Product) -> Bool {
     }
 }
 
+pub spec fn is_all_clean(forms: [Form], product: Product) -> Bool {
+  every form in forms { is_clean(form, product) }
+}
+
 // One of the form's barcodes can't hold what this product puts in it.
 pub spec fn has_bad_barcode(form: Form, product: Product) -> Bool {
   any slot in form.slots { slot.box.kind is not :text and not can_draw(slot, product) }
