@@ -1,6 +1,5 @@
 // These tests run `labels check` and `labels preview`.
 import ./main { labels, shelf }
-import ./preview
 
 with main
 

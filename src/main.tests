@@ -1,6 +1,7 @@
 // `labels` runs the real main, and the real C module, on a fake disk. The tests here are about the
 // command line. Each command's own are in its *_command.tests, and those of bad files in
 // load.tests.
+import io
 import ./old_module { OldModule }
 import ./reader
 
