@@ -9,6 +9,7 @@ import ./form { Form }
 import ./old_module { OldModule }
 import ./products { ProductList }
 import ./reader
+import ./sheet { Sheet }
 import ./syntax
 import ./template { Mistake }
 import ./words { Word }
@@ -19,12 +20,12 @@ pub fn read_file(file: cli.File) -> List<u8> {
   }
 }
 
-fn load_table(file: cli.File) -> ProductList {
+fn load_sheet(file: cli.File) -> Sheet {
   bytes = read_file(file)
   text = bytes.utf8() else fail bad_file(file, "it isn't UTF-8")
-  products.parse(text) catch e {
+  sheet.parse(text) catch e {
     fail bad_file(file, match e {
-      products.LineBreak(found) => found.description()
+      sheet.LineBreak(found) => found.description()
       csv.ParseError(mistake) => "{mistake}"
     })
   }
@@ -35,14 +36,14 @@ pub fn load_products(file: cli.File) -> ProductList {
     any io.read(path, _) returned bytes { path == file.path() and result.has_rows_of(bytes) }
   }
 
-  list = load_table(file)
+  list = ProductList(load_sheet(file))
   if list.products.is_empty() { fail bad_file(file, "it has no products") }
   list
 }
 
 pub fn load_words(file: cli.File, columns: [Text], forms: [Form]) -> List<Word> {
-  table = load_table(file)
-  words.from_table(table, columns, forms) catch e { fail bad_file(file, e.description()) }
+  loaded = load_sheet(file)
+  words.from_sheet(loaded, columns, forms) catch e { fail bad_file(file, e.description()) }
 }
 
 pub fn load_form(file: cli.File, columns: [Text]) -> Form {

@@ -1,7 +1,7 @@
 // The list of words that `plan` may shorten: CSV with the header column,long,short.
 
 import ./form { Form }
-import ./products { Product, ProductList }
+import ./sheet { Row, Sheet }
 
 // One row. `column` is a position among the product list's columns.
 pub data Word { column: Size, long: Text, short: Text } where long.size > 0
@@ -26,13 +26,13 @@ pub spec fn avoid_barcodes(words: [Word], forms: [Form]) -> Bool {
   }
 }
 
-// `table` is the file, read as a product list is. `columns` and `forms` are the run's.
-pub fn from_table(table: ProductList, columns: [Text], forms: [Form]) -> List<Word> {
+// `columns` are the product list's, and `forms` are the run's.
+pub fn from_sheet(sheet: Sheet, columns: [Text], forms: [Form]) -> List<Word> {
   claim if succeeds { avoid_barcodes(result, forms) }
 
-  if table.columns != ["column", "long", "short"] { fail BadWords.wrong_header }
+  if sheet.columns != ["column", "long", "short"] { fail BadWords.wrong_header }
   var words = List<Word>()
-  for row in table.products {
+  for row in sheet.rows {
     word = from_row(row, columns, forms) catch trouble { fail BadWords.row(row.line, trouble) }
     words.push(word)
   }
@@ -40,7 +40,7 @@ pub fn from_table(table: ProductList, columns: [Text], forms: [Form]) -> List<Wo
   words
 }
 
-fn from_row(row: Product, columns: [Text], forms: [Form]) -> Word {
+fn from_row(row: Row, columns: [Text], forms: [Form]) -> Word {
   [name, long, short] = row.cells else panic("a row has a cell for each column of its header")
   column = form.column_named(name, columns) else fail Trouble.no_column(name)
   if forms.any(each => each.has_in_barcode(column)) { fail Trouble.in_barcode(name) }

@@ -56,7 +56,7 @@ fn read_words(text: Str) -> List<Word> {
   columns: List<Text> = ["sku", "name", "ean", "", "size"]
   sources = [`L203,99,99 T"{name}{sku}" E"{ean}"`, `L203,99,99 C"size" C"B-{sku}"`]
   forms = sources.map(source => form_from(source, columns))
-  from_table(products.parse(text), columns, forms)
+  from_sheet(sheet.parse(text), columns, forms)
 }
 
 test "rows keep their order, and are read as a product list's are" {
