@@ -15,10 +15,10 @@ pub type Trouble = not_utf8 | unclosed_brace | no_column(Text)
 pub data BadContent { line: Int, trouble: Trouble }
 
 pub fn BadContent.description(self) -> Text {
-  match @trouble {
-    :not_utf8 => "line {@line}: the content isn't UTF-8"
-    :unclosed_brace => "line {@line}: a \{ has no } after it"
-    :no_column(name) => "line {@line}: the product list has no column named \"{name}\""
+  "line {@line}: " + match @trouble {
+    :not_utf8 => "the content isn't UTF-8"
+    :unclosed_brace => "a \{ has no } after it"
+    :no_column(name) => products.describe_missing_column(name)
   }
 }
 
@@ -84,16 +84,11 @@ fn split_content(content: [u8], columns: [Text]) -> List<Piece> {
       rest = after
     } else {
       (name, some(after)) = inside.cut('}') else fail Trouble.unclosed_brace
-      column = column_named(name, columns) else fail Trouble.no_column(name)
+      column = products.column_named(name, columns) else fail Trouble.no_column(name)
       pieces.push(:column(column))
       rest = after
     }
   }
-}
-
-// Several columns may have no name, so "" doesn't pick one.
-pub fn column_named(name: Str, columns: [Text]) -> Size? {
-  columns.find_where(each => each == name and name != "")
 }
 
 pub fn Form.prints(self, column: Size) -> Bool {

@@ -3,12 +3,13 @@
 import cli
 import ./form { Form }
 import ./plan { Placement }
+import ./products
 
 pub type BadName = no_column(Text) | first_column(Text)
 
 pub fn BadName.description(self) -> Text {
   match self {
-    :no_column(name) => "the product list has no column named \"{name}\""
+    :no_column(name) => products.describe_missing_column(name)
     :first_column(name) => "\"{name}\" is the first column, which a product goes by"
   }
 }
@@ -27,7 +28,7 @@ pub fn columns_named(names: [Text], columns: [Text]) -> List<Size> {
 
   var omitted = List<Size>()
   for name in names {
-    column = form.column_named(name, columns) else fail BadName.no_column(name)
+    column = products.column_named(name, columns) else fail BadName.no_column(name)
     if column == 0 { fail BadName.first_column(name) }
     omitted.push(column)
   }

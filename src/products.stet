@@ -30,3 +30,13 @@ pub fn Product.name(self) -> Str { @cells[0] }
 
 // A name needn't be unique, so the line is given too.
 pub fn Product.title(self) -> Text { "{@name()} (line {@line})" }
+
+// Several columns may have no name, so "" doesn't pick one.
+pub fn column_named(name: Str, columns: [Text]) -> Size? {
+  columns.find_where(each => each == name and name != "")
+}
+
+// What to say if `column_named` finds none.
+pub fn describe_missing_column(name: Str) -> Text {
+  "the product list has no column named \"{name}\""
+}

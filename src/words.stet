@@ -1,6 +1,7 @@
 // The list of words that `plan` may shorten: CSV with the header column,long,short.
 
 import ./form { Form }
+import ./products
 import ./sheet { Row, Sheet }
 
 // One row. `column` is a position among the product list's columns.
@@ -13,7 +14,7 @@ pub type BadWords = wrong_header | row(line: Int, Trouble)
 pub fn BadWords.description(self) -> Text {
   :row(line, trouble) = self else return "the header has to be column,long,short"
   "line {line}: " + match trouble {
-    :no_column(name) => "the product list has no column named \"{name}\""
+    :no_column(name) => products.describe_missing_column(name)
     :in_barcode(name) => "a barcode uses the column \"{name}\", so it can't be shortened"
     :empty_short => "`short` is empty"
     :longer_short => "`short` has more characters than `long`"
@@ -42,7 +43,7 @@ pub fn from_sheet(sheet: Sheet, columns: [Text], forms: [Form]) -> List<Word> {
 
 fn from_row(row: Row, columns: [Text], forms: [Form]) -> Word {
   [name, long, short] = row.cells else panic("a row has a cell for each column of its header")
-  column = form.column_named(name, columns) else fail Trouble.no_column(name)
+  column = products.column_named(name, columns) else fail Trouble.no_column(name)
   if forms.any(each => each.has_in_barcode(column)) { fail Trouble.in_barcode(name) }
   if short.is_empty() { fail Trouble.empty_short }
   if short.char_count() > long.char_count() { fail Trouble.longer_short }
