@@ -1,7 +1,7 @@
 // Draws a label in characters. It's only a picture: verdicts come from the dots, and not from here.
 
 import ./commands { Kind, Rotation }
-import ./faults
+import ./faults { Fault }
 import ./font
 import ./geometry { Rect }
 import ./label { Label, Mark }
@@ -20,9 +20,11 @@ data Scale { across: Axis, down: Axis }
 // The label is at columns 0..width and rows 0..height, and the frame is one cell outside that.
 data Canvas { width: Int, height: Int, rows: List<List<Char>> }
 
-pub fn draw(label: Label) -> List<Text> {
+// `faults` are the ones that were found in this label.
+pub fn draw(label: Label, faults: [Fault]) -> List<Text> {
   fields = label.marks.filter_map(mark => visible_part(mark, label.bounds))
-  scale = choose_scale(label, fields)
+  clashes = faults.flat_map(fault => clashing_areas(fault, label.marks))
+  scale = choose_scale(label.bounds, fields, has_clash: not clashes.is_empty())
   area = scale.cells(label.bounds)
   var canvas = Canvas(area.right, area.bottom)
   for mark in label.marks {
@@ -32,14 +34,13 @@ pub fn draw(label: Label) -> List<Text> {
   for field in fields { canvas.draw_ink(field, scale.cells(field.ink)) }
 
   // Faults are found in dots, so that rounding to cells can neither hide one nor invent one.
-  for at, mark in label.marks {
+  for mark in label.marks {
     canvas.flag_edges(mark.reserved, label.bounds, scale.cells(mark.reserved))
-    for other_at, other in label.marks {
-      if other_at == at { continue }
-      clash = shared(mark.ink, other.reserved) else continue
-      on_label = shared(clash, label.bounds) else continue
-      canvas.fill(canvas.nearest(scale.cells(on_label)), '#')
-    }
+  }
+
+  for clash in clashes {
+    on_label = shared(clash, label.bounds) else continue
+    canvas.fill(canvas.nearest(scale.cells(on_label)), '#')
   }
 
   canvas.rows.map(row => {
@@ -47,6 +48,22 @@ pub fn draw(label: Label) -> List<Text> {
     for char in row { line.push_char(char) }
     line
   })
+}
+
+// Where one of a clash's fields prints in what the other reserves, which may be off the label.
+fn clashing_areas(fault: Fault, marks: [Mark]) -> List<Rect> {
+  match fault {
+    :collides(first, second) => [
+      intrusion(marks[first], marks[second]),
+      intrusion(marks[second], marks[first]),
+    ]
+    :enters_margin(at, barcode) => [intrusion(marks[at], marks[barcode])]
+    else => []
+  }
+}
+
+fn intrusion(mark: Mark, other: Mark) -> Rect {
+  shared(mark.ink, other.reserved) else panic("the fields of a clash overlap")
 }
 
 fn shared(a: Rect, b: Rect) -> Rect? {
@@ -105,13 +122,12 @@ fn inked_chars(mark: Mark) -> List<Char> {
 // A picture's longer side is about 60 columns, with cells twice as high as they're wide, like a
 // terminal's. It's stretched if that gives every character a cell, but only to twice the scale that
 // the label's width calls for. So a tall label can be stretched as far as a square one.
-fn choose_scale(label: Label, fields: [Visible]) -> Scale {
-  bounds = label.bounds
+fn choose_scale(bounds: Rect, fields: [Visible], has_clash: Bool) -> Scale {
   is_tall = bounds.bottom > bounds.right
   by_width = bounds.right.ceil_div(60)
 
   // In larger cells, a clash's # would cover more text.
-  usual = if is_tall and not has_clash(label) { bounds.bottom.ceil_div(60) } else { by_width }
+  usual = if is_tall and not has_clash { bounds.bottom.ceil_div(60) } else { by_width }
   var across = usual, down = 2 * usual
   for field in fields {
     if field.chars.is_empty() { continue }
@@ -135,10 +151,6 @@ fn choose_scale(label: Label, fields: [Visible]) -> Scale {
 
   scale.make_room(fields.map(field => field.ink))
   scale
-}
-
-fn has_clash(label: Label) -> Bool {
-  faults.find(label).any(fault => fault is :collides(_, _) | :enters_margin(_, _))
 }
 
 fn Scale.make_room(edit self, inks: [Rect]) {

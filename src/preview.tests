@@ -3,9 +3,11 @@ import ./helpers { label_from, label_of }
 import ./old_module { OldModule }
 import ./template { Mistake }
 
-fn picture(commands: Str) -> Text { draw(label_of(commands)).join("\n") }
+fn lines_of(label: Label) -> List<Text> { draw(label, faults.find(label)) }
 
-fn picture_of_template(source: Str) -> Text { draw(label_from(source)).join("\n") }
+fn picture(commands: Str) -> Text { lines_of(label_of(commands)).join("\n") }
+
+fn picture_of_template(source: Str) -> Text { lines_of(label_from(source)).join("\n") }
 
 test "text, bars, margins, clashes and crossed edges are drawn" {
   commands = `M14,14 T"Tea 2" M330,0 T"Coffee" M100,84 H56 C"A" M203,98 T"12" M380,84 R90 T"Up"`
@@ -30,7 +32,7 @@ test "text, bars, margins, clashes and crossed edges are drawn" {
 }
 
 test "turned text reads the way that it prints" {
-  lines = draw(label_of(`M200,100 R180 T"abc" R270 T"xyz"`))
+  lines = lines_of(label_of(`M200,100 R180 T"abc" R270 T"xyz"`))
   expect lines.any(line => line.contains("cba"))
   expect lines.filter_map(line => "xyz".char_list().first_where(char => line.char_list().has(char)))
     == ['z', 'y', 'x']
@@ -45,7 +47,7 @@ test "a fault of one dot is shown, and fields that only touch show none" {
 
 test "text that's too small for a cell each is cut short with an ellipsis" {
   label = label_from(`L203,2000,500 S4 T"Lentils and other pulses"`)
-  expect draw(label)[1].starts_with("│Lentils a…")
+  expect lines_of(label)[1].starts_with("│Lentils a…")
 }
 
 test "any label is drawn as a neat rectangle, with a ! just if it crosses an edge" (
@@ -61,10 +63,11 @@ test "any label is drawn as a neat rectangle, with a ! just if it crosses an edg
   }
 
   label = label_from(OldModule.save(commands)) catch Mistake(_) { return }
-  lines = draw(label)
+  lines = lines_of(label)
 
   // Turned text or a clash can give a tall label a square one's rows for each square of its height.
-  is_detailed = has_clash(label) or label.marks.any(mark => not is_across(mark.field.rotation))
+  has_clash = faults.find(label).any(fault => fault is :collides(_, _) | :enters_margin(_, _))
+  is_detailed = has_clash or label.marks.any(mark => not is_across(mark.field.rotation))
   most_rows = if is_detailed { 62 * label.bounds.bottom.ceil_div(label.bounds.right) } else { 62 }
 
   // Only a field that's thinner than an unstretched cell can add a row or a column.
@@ -79,7 +82,7 @@ test "any label is drawn as a neat rectangle, with a ! just if it crosses an edg
 
 test "a ! is on the edge that's crossed, and on no other" {
   (at, edge) = each(("-1,80", 0), ("361,80", 1), ("180,-1", 2), ("180,166", 3))
-  rows = draw(label_of("M{at} T\"12\""))
+  rows = lines_of(label_of("M{at} T\"12\""))
   flagged = [
     rows.any(row => row.starts_with("!")),
     rows.any(row => row.ends_with("!")),
@@ -132,7 +135,7 @@ test "every field of a clean label is in its preview" (
   }
 
   label = label_from(source)
-  drawn = draw(label).join("\n")
+  drawn = lines_of(label).join("\n")
   for mark in label.marks {
     if mark.field.kind is :text {
       expect drawn.count(mark.field.text) == 1
@@ -250,6 +253,13 @@ test "a clash covers no more of a tall label's text than of a square one's" (
   tall = picture_of_template("L203,250,{height} {commands}")
   expect tall.contains("#")
   expect tall.count("a") >= square.count("a") and tall.count("e") >= square.count("e")
+}
+
+test "a clash that's off a tall label isn't drawn, but still gives it a square one's columns" {
+  commands = `Ud M-99,-99 T"a" T"a"`
+  tall = picture_of_template("L203,250,900 {commands}")
+  expect not tall.contains("#")
+  expect tall.lines()[0] == picture_of_template("L203,250,250 {commands}").lines()[0]
 }
 
 // The i is too thin for a column, and the fs need its extra one. The l's would do for the i too.

@@ -66,7 +66,7 @@ fn print_label(title: Str, verdict: Verdict, is_preview: Bool) {
   print("{title}: {if verdict.faults.is_empty() { "ok" } else { "REFUSED" }}")
   for fault in verdict.faults { print("  {describe(fault, verdict.label)}") }
   if is_preview {
-    for line in preview.draw(verdict.label) { print(line) }
+    for line in preview.draw(verdict.label, verdict.faults) { print(line) }
     print("")
   }
 }
