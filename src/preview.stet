@@ -8,6 +8,13 @@ import ./label { Label, Mark }
 
 pub const legend = "· text's box   ▌ ▀ bars   ░ blank margin   # clash   ! edge is crossed"
 
+const columns_in_square = 60     // about how wide a square label's picture starts
+const widths_in_cell_height = 2  // as in a terminal
+const max_stretch = 2            // how many times larger a square label's picture can be drawn
+
+// How many dots one character of the picture stands for.
+data CellSize { width: Int, height: Int }
+
 // The part of a field that's on the label. A barcode has no `chars`.
 data Visible { kind: Kind, rotation: Rotation, ink: Rect, chars: List<Char> }
 
@@ -119,38 +126,58 @@ fn inked_chars(mark: Mark) -> List<Char> {
   chars[first..last + 1]
 }
 
-// A picture's longer side is about 60 columns, with cells twice as high as they're wide, like a
-// terminal's. It's stretched if that gives every character a cell, but only to twice the scale that
-// the label's width calls for. So a tall label can be stretched as far as a square one.
+// Cells start large, and shrink until every character has one or they're as small as they may be.
 fn choose_scale(bounds: Rect, fields: [Visible], has_clash: Bool) -> Scale {
-  is_tall = bounds.bottom > bounds.right
-  by_width = bounds.right.ceil_div(60)
-
-  // In larger cells, a clash's # would cover more text.
-  usual = if is_tall and not has_clash { bounds.bottom.ceil_div(60) } else { by_width }
-  var across = usual, down = 2 * usual
-  for field in fields {
-    if field.chars.is_empty() { continue }
-    if is_across(field.rotation) {
-      across = min(across, (field.ink.right - field.ink.left) / field.chars.size)
-    } else {
-      down = min(down, (field.ink.bottom - field.ink.top) / field.chars.size)
-    }
-  }
-
+  wanted = starting_cell(bounds, has_clash).shrunk_to_fit(fields)
+  limit = smallest_cell(bounds)
   var scale = Scale {
-    across: Axis { dots_per_cell: max(across, by_width.ceil_div(2)) },
-    down: Axis { dots_per_cell: max(down, by_width) },
+    across: Axis { dots_per_cell: max(wanted.width, limit.width) },
+    down: Axis { dots_per_cell: max(wanted.height, limit.height) },
   }
 
   // The top square goes first, so that it has the extra cells that a square label would.
-  if is_tall {
-    square = Rect { ..bounds, bottom: bounds.right }
+  if top_square(bounds) is some(square) {
     scale.make_room(fields.filter_map(field => shared(field.ink, square)))
   }
 
   scale.make_room(fields.map(field => field.ink))
   scale
+}
+
+// It goes by the longer side, to keep the picture small. With a clash it goes by the width, since a
+// # would cover more text in larger cells.
+fn starting_cell(bounds: Rect, has_clash: Bool) -> CellSize {
+  cell_for_square(if has_clash { bounds.right } else { max(bounds.right, bounds.bottom) })
+}
+
+// It goes by the width alone, so text that's whole on a square label is whole on a taller one.
+fn smallest_cell(bounds: Rect) -> CellSize {
+  cell = cell_for_square(bounds.right)
+  CellSize { width: cell.width.ceil_div(max_stretch), height: cell.height.ceil_div(max_stretch) }
+}
+
+fn cell_for_square(side: Int) -> CellSize {
+  width = side.ceil_div(columns_in_square)
+  CellSize { width, height: width * widths_in_cell_height }
+}
+
+fn CellSize.shrunk_to_fit(self, fields: [Visible]) -> CellSize {
+  var width = @width, height = @height
+  for field in fields {
+    if field.chars.is_empty() { continue }
+    if is_across(field.rotation) {
+      width = min(width, (field.ink.right - field.ink.left) / field.chars.size)
+    } else {
+      height = min(height, (field.ink.bottom - field.ink.top) / field.chars.size)
+    }
+  }
+
+  CellSize { width, height }
+}
+
+// This is none unless the label is taller than it's wide.
+fn top_square(bounds: Rect) -> Rect? {
+  if bounds.bottom > bounds.right { Rect { ..bounds, bottom: bounds.right } } else { none }
 }
 
 fn Scale.make_room(edit self, inks: [Rect]) {
