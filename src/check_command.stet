@@ -12,7 +12,7 @@ import ./verdict { is_all_clean, is_clean }
 // Every file is read before anything is printed, so a bad one can't leave half a report.
 pub fn run_labels(
   products_file: cli.File,
-  templates: [cli.File],
+  template_files: [cli.File],
   only: Text?,
   is_preview: Bool,
 ) -> u8 {
@@ -32,9 +32,11 @@ pub fn run_labels(
   }
 
   claim before report_products(_, forms, files, _) {
-    files == templates and forms.size == templates.size and any load_products(_) returned list {
-      every at, form in forms { load_form(templates[at], list.columns) returned form }
-    }
+    files == template_files
+      and forms.size == template_files.size
+      and any load_products(_) returned list {
+        every at, form in forms { load_form(template_files[at], list.columns) returned form }
+      }
   }
 
   // No verdict is given unless there's a product to judge, and a field on every template.
@@ -43,7 +45,7 @@ pub fn run_labels(
   }
 
   var list = load_products(products_file)
-  forms = templates.map(file => load_form(file, list.columns))
+  forms = template_files.map(file => load_form(file, list.columns))
   if only is some(name) {
     list.products.retain(product => product.name() == name)
     if list.products.is_empty() {
@@ -51,19 +53,21 @@ pub fn run_labels(
     }
   }
 
-  report_products(list.products, forms, templates, is_preview)
+  report_products(list.products, forms, template_files, is_preview)
 }
 
 fn report_products(
   products: [Product],
   forms: [Form],
-  templates: [cli.File],
+  template_files: [cli.File],
   is_preview: Bool,
 ) -> u8 {
-  require forms.size == templates.size
+  require forms.size == template_files.size
   claim result == if every product in products { is_all_clean(forms, product) } { 0 } else { 1 }
   claim every product in products {
-    every at, form in forms { is_clean(form, product) or was_named(product, templates[at]) }
+    every at, form in forms {
+      is_clean(form, product) or was_named(product, template_files[at])
+    }
   }
 
   claim before report.summary(refused, checked) {
@@ -73,7 +77,7 @@ fn report_products(
 
   var refused_count = 0
   for product in products {
-    if report.print_verdicts(product, forms, templates, is_preview) { refused_count += 1 }
+    if report.print_verdicts(product, forms, template_files, is_preview) { refused_count += 1 }
   }
 
   if is_preview { report.print(preview.legend) }

@@ -16,17 +16,17 @@ pub fn save(
   placements: [Placement],
   columns: [Text],
   omitted: [Size],
-  template_count: Size,
+  form_count: Size,
 ) {
   claim before file_trees.save_tree_with(to, _, _) { to == folder }
   claim if succeeds { file_trees.save_tree_with returned _ }
 
   // Each list is saved under its own template's number, and the refused one keeps every column.
-  claim before add_list(_, name, template, listed, header, left_out) {
-    name == (if template is some(at) { "{at + 1}.csv" } else { "refused.csv" })
+  claim before add_list(_, name, form_at, listed, header, left_out) {
+    name == (if form_at is some(at) { "{at + 1}.csv" } else { "refused.csv" })
       and listed == placements
       and header == columns
-      and if template is none { left_out.is_empty() } else { left_out == omitted }
+      and if form_at is none { left_out.is_empty() } else { left_out == omitted }
   }
 
   // The save refuses a name that's taken too, but it calls one such as "." invalid.
@@ -41,11 +41,11 @@ pub fn save(
 
   file_trees.save_tree_with(folder, options, tree => {
     claim if succeeds {
-      add_list(template: none) returned _
-        and every at in 0..template_count { add_list(template: at) returned _ }
+      add_list(form_at: none) returned _
+        and every at in 0..form_count { add_list(form_at: at) returned _ }
     }
 
-    for at in 0..template_count {
+    for at in 0..form_count {
       add_list(edit tree, "{at + 1}.csv", at, placements, columns, omitted)
     }
 
@@ -59,22 +59,22 @@ pub fn save(
 fn add_list(
   edit tree: file_trees.TreeWriter,
   name: Str,
-  template: Size?,
+  form_at: Size?,
   placements: [Placement],
   columns: [Text],
   omitted: [Size],
 ) {
   claim if succeeds {
     (file_trees.TreeWriter.add_file(name: name) returned _)
-      == any placement in placements { placement.template() == template }
+      == any placement in placements { placement.form_at() == form_at }
   }
 
   claim before file_trees.TreeWriter.add_file(_, _, _, _) {
-    text_of_list(template, placements, columns, omitted) returned _
+    text_of_list(form_at, placements, columns, omitted) returned _
   }
 
-  if not placements.any(placement => placement.template() == template) { return }
-  text = text_of_list(template, placements, columns, omitted)
+  if not placements.any(placement => placement.form_at() == form_at) { return }
+  text = text_of_list(form_at, placements, columns, omitted)
   tree.add_file(name, add => add(text))
 }
 
@@ -98,14 +98,14 @@ fn without(row: [Text], omitted: [Size]) -> List<Text> {
 
 // With no template, it's the list of refused products.
 spec fn rows_of_list(
-  template: Size?,
+  form_at: Size?,
   placements: [Placement],
   columns: [Text],
   omitted: [Size],
 ) -> [List<Text>] {
   [kept_cells(columns, omitted)]
     + placements
-      .filter(placement => placement.template() == template)
+      .filter(placement => placement.form_at() == form_at)
       .map(placement => kept_cells(placement.listed().cells, omitted))
 }
 
@@ -116,15 +116,10 @@ spec fn reads_back_as(text: [u8], rows: [List<Text>]) -> Bool {
   }
 }
 
-fn text_of_list(
-  template: Size?,
-  placements: [Placement],
-  columns: [Text],
-  omitted: [Size],
-) -> Text {
-  claim reads_back_as(result, rows_of_list(template, placements, columns, omitted))
+fn text_of_list(form_at: Size?, placements: [Placement], columns: [Text], omitted: [Size]) -> Text {
+  claim reads_back_as(result, rows_of_list(form_at, placements, columns, omitted))
 
-  spec rows = rows_of_list(template, placements, columns, omitted)
+  spec rows = rows_of_list(form_at, placements, columns, omitted)
   spec is_valid = csv.has_valid_row_sizes(rows)
   var out = csv.Writer.for_programs(',', line_ending: :lf)
   out.write_row(without(columns, omitted))
@@ -136,7 +131,7 @@ fn text_of_list(
 
   spec var done = 1
   for at, placement in placements {
-    invariant done == rows_of_list(template, placements[..at], columns, omitted).size
+    invariant done == rows_of_list(form_at, placements[..at], columns, omitted).size
     invariant 0 < done <= rows.size
 
     // The text so far holds the first `done` rows.
@@ -144,7 +139,7 @@ fn text_of_list(
       csv.is_written_table(out.pending_text(), rows[..done], ',', false)
     }
 
-    if placement.template() == template {
+    if placement.form_at() == form_at {
       spec before = out.pending_text()
       cells = placement.listed().cells
 

@@ -23,12 +23,12 @@ claim before file_trees.save_tree_with(_, options, _) { not options.replace_targ
 
 // Checks shelf label templates.
 type Command =
-  | check(products: cli.File, templates: Templates)  // name the products that won't print cleanly
-  | preview(products: cli.File, templates: Templates, Selection)  // draw each label as text
-  | compare(templates: Templates)  // compare every box with the old reader's
-  | plan(products: cli.File, templates: Templates, Planning)  // split the products among templates
+  | check(products: cli.File, templates: Files)  // name the products that won't print cleanly
+  | preview(products: cli.File, templates: Files, Selection)  // draw each label as text
+  | compare(templates: Files)  // compare every box with the old reader's
+  | plan(products: cli.File, templates: Files, Planning)  // split the products among templates
 
-type Templates = List<cli.File> where it.size > 0
+type Files = List<cli.File> where it.size > 0
 
 data Selection {
   only: Text?,  // just the product whose first cell is this
@@ -40,11 +40,11 @@ Selection is cli.Cli { only as "--only PRODUCT" }
 fn run(command: Command) -> u8 {
   claim if succeeds {
     match command {
-      :check(list, templates) => run_labels(list, templates, none, false) returned result
-      :preview(list, templates, selection) =>
-        run_labels(list, templates, selection.only, true) returned result
-      :compare(templates) => run_compare(templates) returned result
-      :plan(list, templates, planning) => run_plan(list, templates, planning) returned result
+      :check(list, files) => run_labels(list, files, none, false) returned result
+      :preview(list, files, selection) =>
+        run_labels(list, files, selection.only, true) returned result
+      :compare(files) => run_compare(files) returned result
+      :plan(list, files, planning) => run_plan(list, files, planning) returned result
     }
   }
 
@@ -53,11 +53,10 @@ fn run(command: Command) -> u8 {
   claim before Console.print(_) { Stdout.flush never called }
 
   exit_code = match command {
-    :check(products, templates) => run_labels(products, templates, none, is_preview: false)
-    :preview(products, templates, selection) =>
-      run_labels(products, templates, selection.only, is_preview: true)
-    :compare(templates) => run_compare(templates)
-    :plan(products, templates, planning) => run_plan(products, templates, planning)
+    :check(list, files) => run_labels(list, files, none, is_preview: false)
+    :preview(list, files, selection) => run_labels(list, files, selection.only, is_preview: true)
+    :compare(files) => run_compare(files)
+    :plan(list, files, planning) => run_plan(list, files, planning)
   }
 
   flush_output()

@@ -37,17 +37,17 @@ pub fn columns_named(names: [Text], columns: [Text]) -> List<Size> {
 }
 
 // This template's list couldn't be printed without this column.
-pub data Needed { column: Size, template: Size }
+pub data Needed { column: Size, form_at: Size }
 
-pub fn Needed.description(self, columns: [Text], templates: [cli.File]) -> Text {
-  "{templates[@template]} prints the column \"{columns[@column]}\", "
-    + "so list {@template + 1} needs it"
+pub fn Needed.description(self, columns: [Text], template_files: [cli.File]) -> Text {
+  "{template_files[@form_at]} prints the column \"{columns[@column]}\", "
+    + "so list {@form_at + 1} needs it"
 }
 
 // No placeholder of a product's template stands for an omitted column.
 pub spec fn keeps_what_prints(omitted: [Size], forms: [Form], placements: [Placement]) -> Bool {
   every placement in placements {
-    if placement.template() is some(at) and at < forms.size {
+    if placement.form_at() is some(at) and at < forms.size {
       every slot in forms[at].slots {
         every column in omitted { not slot.pieces.has(:column(column)) }
       }
@@ -60,9 +60,9 @@ pub fn first_needed(omitted: [Size], forms: [Form], placements: [Placement]) -> 
   claim (result is none) == keeps_what_prints(omitted, forms, placements)
 
   for column in omitted {
-    for template, form in forms {
-      if form.prints(column) and placements.any(placement => placement.template() == template) {
-        return Needed { column, template }
+    for form_at, form in forms {
+      if form.prints(column) and placements.any(placement => placement.form_at() == form_at) {
+        return Needed { column, form_at }
       }
     }
   }

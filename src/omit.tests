@@ -23,8 +23,8 @@ test "a column is needed by any kind of field, on a template that's given a prod
   forms = [form_of(`T"{name}"`), form_of("T\"\{name}\" {each("T", "C", "E")}\"at \{cost}\"")]
   on_second = placed(each(plan.Outcome.as_given(1), :shortened(1, product_of(header))))
   placements = [placed(:as_given(0)), on_second]
-  expect first_needed([4, 1, 3], forms, placements) == Needed { column: 1, template: 1 }
-  expect first_needed([4, 3, 1], forms, placements) == Needed { column: 3, template: 0 }
+  expect first_needed([4, 1, 3], forms, placements) == Needed { column: 1, form_at: 1 }
+  expect first_needed([4, 3, 1], forms, placements) == Needed { column: 3, form_at: 0 }
   expect first_needed([4], forms, placements) is none
 }
 

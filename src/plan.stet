@@ -5,15 +5,16 @@ import ./products { Product }
 import ./verdict { Verdict, is_clean }
 import ./words { Word, avoid_barcodes }
 
-// A template is a position among the forms, which are in order of preference.
-pub type Outcome = as_given(template: Size) | shortened(template: Size, Product) | refused
+// `form_at` is a position among the forms. There's one form for each template, in order of
+// preference.
+pub type Outcome = as_given(form_at: Size) | shortened(form_at: Size, Product) | refused
 
 pub data Placement { given: Product, outcome: Outcome }
 
 // This is none if the product is refused.
-pub fn Placement.template(self) -> Size? {
+pub fn Placement.form_at(self) -> Size? {
   match @outcome {
-    :as_given(template) | :shortened(template, _) => template
+    :as_given(form_at) | :shortened(form_at, _) => form_at
     :refused => none
   }
 }
@@ -24,10 +25,10 @@ pub fn Placement.listed(self) -> read Product {
 }
 
 // It's clean on this template, and on none that's preferred.
-pub spec fn is_first_fit(template: Size, product: Product, forms: [Form]) -> Bool {
-  template < forms.size
-    and is_clean(forms[template], product)
-    and every earlier in 0..template { not is_clean(forms[earlier], product) }
+pub spec fn is_first_fit(form_at: Size, product: Product, forms: [Form]) -> Bool {
+  form_at < forms.size
+    and is_clean(forms[form_at], product)
+    and every earlier in 0..form_at { not is_clean(forms[earlier], product) }
 }
 
 pub spec fn fits_none(product: Product, forms: [Form]) -> Bool {
@@ -44,10 +45,10 @@ pub spec fn differs_only_by(product: Product, given: Product, words: [Word]) -> 
 // It doesn't say which rows are applied, or that they're all tried before a product is refused.
 pub spec fn Placement.is_sound(self, forms: [Form], words: [Word]) -> Bool {
   match @outcome {
-    :as_given(template) => is_first_fit(template, @given, forms)
-    :shortened(template, product) => fits_none(@given, forms)
-      and template < forms.size
-      and is_clean(forms[template], product)
+    :as_given(form_at) => is_first_fit(form_at, @given, forms)
+    :shortened(form_at, product) => fits_none(@given, forms)
+      and form_at < forms.size
+      and is_clean(forms[form_at], product)
       and differs_only_by(product, @given, words)
     :refused => fits_none(@given, forms)
   }
@@ -69,7 +70,7 @@ pub fn place_all(products: [Product], forms: [Form], words: [Word]) -> List<Plac
   // What goes in a template's list prints cleanly on it. Only a product that needs it is changed,
   // and only a refused one is on no template.
   claim every placement in result {
-    match placement.template() {
+    match placement.form_at() {
       some(at) => at < forms.size
         and is_clean(forms[at], placement.listed())
         and (placement.listed() == placement.given or fits_none(placement.given, forms))
@@ -93,14 +94,14 @@ proof fn sound_keeps_barcodes(placement: Placement, forms: [Form], words: [Word]
 fn choose(given: Product, forms: [Form], words: [Word]) -> Outcome {
   claim Placement { given, outcome: result }.is_sound(forms, words)
 
-  if first_fit(given, forms) is some(template) { return :as_given(template) }
+  if first_fit(given, forms) is some(form_at) { return :as_given(form_at) }
 
   var product = copy given
   for word in words {
     // If the row changes nothing, the product still fits no template.
     product.cells[word.column] = word.shorten(product.cells[word.column]) else continue
-    if first_fit(product, forms) is some(template) {
-      return :shortened(template, put_back(product, given, forms[template]))
+    if first_fit(product, forms) is some(form_at) {
+      return :shortened(form_at, put_back(product, given, forms[form_at]))
     }
   }
 
@@ -125,7 +126,7 @@ fn put_back(take product: Product, given: Product, form: Form) -> Product {
 
 fn first_fit(product: Product, forms: [Form]) -> Size? {
   claim match result {
-    some(template) => is_first_fit(template, product, forms)
+    some(form_at) => is_first_fit(form_at, product, forms)
     none => fits_none(product, forms)
   }
 

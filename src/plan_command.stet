@@ -12,9 +12,9 @@ import ./verdict { has_bad_barcode, is_clean }
 import ./words { Word }
 
 pub data Planning {
-  shorten: cli.File?,  // a CSV of column,long,short, for products that fit no template
-  out: cli.File?,      // a new folder, for each template's list and the list of refused products
-  omit: List<Text>,    // a column to leave out of the numbered lists
+  shorten: cli.File?,  // a CSV of column,long,short, for products that fit no template_file
+  out: cli.File?,  // a new folder, for each template_file's list and the list of refused products
+  omit: List<Text>,  // a column to leave out of the numbered lists
 }
 
 pub Planning is cli.Cli {
@@ -22,26 +22,26 @@ pub Planning is cli.Cli {
 }
 
 // The lists are saved before anything is printed, so a run that can't save them has no report.
-pub fn run_plan(products_file: cli.File, templates: [cli.File], planning: Planning) -> u8 {
+pub fn run_plan(products_file: cli.File, template_files: [cli.File], planning: Planning) -> u8 {
   claim if succeeds { last report_plan returned code and code == result }
 
   // What's planned is what was loaded: at least one product, and a field on every template.
   claim before plan.place_all(products, forms, _) {
     not products.is_empty()
       and every form in forms { not form.slots.is_empty() }
-      and forms.size == templates.size
+      and forms.size == template_files.size
       and any load_products(file) returned list {
         file == products_file
           and products == list.products
-          and every at, form in forms { load_form(templates[at], list.columns) returned form }
+          and every at, form in forms { load_form(template_files[at], list.columns) returned form }
       }
   }
 
   // That plan is the one that's saved, and the one that's reported.
-  claim before lists.save(folder, placements, columns, _, template_count) {
+  claim before lists.save(folder, placements, columns, _, form_count) {
     planning.out is some(out)
       and folder == out.path()
-      and template_count == templates.size
+      and form_count == template_files.size
       and plan.place_all returned placements
       and any load_products(_) returned list { columns == list.columns }
   }
@@ -67,7 +67,7 @@ pub fn run_plan(products_file: cli.File, templates: [cli.File], planning: Planni
   }
 
   claim before report_plan(placements, _, forms, files) {
-    files == templates and plan.place_all(_, forms, _) returned placements
+    files == template_files and plan.place_all(_, forms, _) returned placements
   }
 
   // Nothing is printed unless every file was good, and the lists that were asked for are saved.
@@ -75,7 +75,7 @@ pub fn run_plan(products_file: cli.File, templates: [cli.File], planning: Planni
   claim before Console.print(_) { planning.out is none or lists.save returned _ }
 
   list = load_products(products_file)
-  forms = templates.map(file => load_form(file, list.columns))
+  forms = template_files.map(file => load_form(file, list.columns))
   word_list: List<Word> = if planning.shorten is some(file) {
     load_words(file, list.columns, forms)
   } else {
@@ -88,14 +88,14 @@ pub fn run_plan(products_file: cli.File, templates: [cli.File], planning: Planni
 
   placements = plan.place_all(list.products, forms, word_list)
   if omit.first_needed(omitted, forms, placements) is some(needed) {
-    fail bad_omit(needed.description(list.columns, templates))
+    fail bad_omit(needed.description(list.columns, template_files))
   }
 
   if planning.out is some(folder) {
     save_lists(folder, placements, list.columns, omitted, forms.size)
   }
 
-  report_plan(placements, list.columns, forms, templates)
+  report_plan(placements, list.columns, forms, template_files)
 }
 
 fn bad_omit(why: Str) -> Stopped {
@@ -107,9 +107,9 @@ fn save_lists(
   placements: [Placement],
   columns: [Text],
   omitted: [Size],
-  template_count: Size,
+  form_count: Size,
 ) {
-  lists.save(folder.path(), placements, columns, omitted, template_count) catch e {
+  lists.save(folder.path(), placements, columns, omitted, form_count) catch e {
     fail match e {
       lists.FolderExists(_) => bad_file(folder, "it already exists")
       lists.Unwritable(unwritable) => Stopped {
@@ -124,14 +124,14 @@ fn report_plan(
   placements: [Placement],
   columns: [Text],
   forms: [Form],
-  templates: [cli.File],
+  template_files: [cli.File],
 ) -> u8 {
-  require forms.size == templates.size
+  require forms.size == template_files.size
   claim result == if any placement in placements { placement.outcome is :refused } { 1 } else { 0 }
   claim every placement in placements {
     if placement.outcome is :refused {
       every at, form in forms {
-        is_clean(form, placement.given) or was_named(placement.given, templates[at])
+        is_clean(form, placement.given) or was_named(placement.given, template_files[at])
       }
     }
   }
@@ -139,38 +139,39 @@ fn report_plan(
   // No product is shortened without a word about it.
   claim every placement in placements {
     if placement.outcome is :shortened(at, product) {
-      at < templates.size
-        and report.print_shortened(placement.given, product, columns, templates[at]) called
+      at < template_files.size
+        and report.print_shortened(placement.given, product, columns, template_files[at]) called
     }
   }
 
   // No product is moved past a barcode that can't hold its content without being named.
   claim every placement in placements {
-    if placement.template() is some(chosen) {
+    if placement.form_at() is some(chosen) {
       every at, form in forms {
         if at < chosen and has_bad_barcode(form, placement.given) {
-          was_warned_of(placement.given, templates[at])
+          was_warned_of(placement.given, template_files[at])
         }
       }
     }
   }
 
   for placement in placements {
-    if placement.template() is some(chosen) {
-      report.print_bad_barcodes(placement.given, chosen, forms, templates)
+    if placement.form_at() is some(chosen) {
+      report.print_bad_barcodes(placement.given, chosen, forms, template_files)
     }
 
     match placement.outcome {
       :as_given(_) => {}
       :shortened(at, product) =>
-        report.print_shortened(placement.given, product, columns, templates[at])
-      :refused => _ = report.print_verdicts(placement.given, forms, templates, is_preview: false)
+        report.print_shortened(placement.given, product, columns, template_files[at])
+      :refused =>
+        _ = report.print_verdicts(placement.given, forms, template_files, is_preview: false)
     }
   }
 
-  for at, template in templates {
-    count = placements.count(placement => placement.template() == at)
-    report.print(report.list_total(at, template, count))
+  for at, template_file in template_files {
+    count = placements.count(placement => placement.form_at() == at)
+    report.print(report.list_total(at, template_file, count))
   }
 
   shortened_count = placements.count(placement => placement.outcome is :shortened(_, _))

@@ -20,10 +20,10 @@ pub fn print(line: Str) {
 }
 
 // The line that refuses this product on this template was printed.
-pub spec fn was_named(product: Product, template: cli.File) -> Bool {
+pub spec fn was_named(product: Product, template_file: cli.File) -> Bool {
   name = product.cells.first() else ""
   any print(line) returned _ {
-    line == "{name} (line {product.line}) on {template}: REFUSED"
+    line == "{name} (line {product.line}) on {template_file}: REFUSED"
   }
 }
 
@@ -32,28 +32,30 @@ pub spec fn was_named(product: Product, template: cli.File) -> Bool {
 pub fn print_verdicts(
   product: Product,
   forms: [Form],
-  templates: [cli.File],
+  template_files: [cli.File],
   is_preview: Bool,
 ) -> Bool {
-  require forms.size == templates.size
+  require forms.size == template_files.size
   claim result == not is_all_clean(forms, product)
 
   // No label is shown with the wrong verdict, and no refused one is left out.
   claim before print_label(title, verdict, _) {
     any at, form in forms {
-      title == "{product.title()} on {templates[at]}"
+      title == "{product.title()} on {template_files[at]}"
         and verdict.faults.is_empty() == is_clean(form, product)
     }
   }
 
-  claim every at, form in forms { is_clean(form, product) or was_named(product, templates[at]) }
+  claim every at, form in forms {
+    is_clean(form, product) or was_named(product, template_files[at])
+  }
 
   var is_refused = false
   for at, form in forms {
     verdict = Verdict(form, product)
     if not verdict.faults.is_empty() { is_refused = true }
     if is_preview or not verdict.faults.is_empty() {
-      print_label("{product.title()} on {templates[at]}", verdict, is_preview)
+      print_label("{product.title()} on {template_files[at]}", verdict, is_preview)
     }
   }
 
@@ -72,36 +74,46 @@ fn print_label(title: Str, verdict: Verdict, is_preview: Bool) {
 }
 
 // The line that says that this product has a bad barcode on this template was printed.
-pub spec fn was_warned_of(product: Product, template: cli.File) -> Bool {
+pub spec fn was_warned_of(product: Product, template_file: cli.File) -> Bool {
   name = product.cells.first() else ""
   any print(line) returned _ {
-    line == "{name} (line {product.line}) on {template}: BAD BARCODE"
+    line == "{name} (line {product.line}) on {template_file}: BAD BARCODE"
   }
 }
 
 // Prints a block for each template before the chosen one that has any.
-pub fn print_bad_barcodes(product: Product, chosen: Size, forms: [Form], templates: [cli.File]) {
-  require chosen < forms.size == templates.size
+pub fn print_bad_barcodes(
+  product: Product,
+  chosen: Size,
+  forms: [Form],
+  template_files: [cli.File],
+) {
+  require chosen < forms.size == template_files.size
   claim every at in 0..chosen {
-    if has_bad_barcode(forms[at], product) { was_warned_of(product, templates[at]) }
+    if has_bad_barcode(forms[at], product) { was_warned_of(product, template_files[at]) }
   }
 
   for at in 0..chosen {
     barcodes = bad_barcodes(forms[at], product)
     if barcodes.is_empty() { continue }
-    print("{product.title()} on {templates[at]}: BAD BARCODE")
+    print("{product.title()} on {template_files[at]}: BAD BARCODE")
     for barcode in barcodes { print("  {describe_unprintable(barcode)}") }
   }
 }
 
-pub fn print_shortened(given: Product, shortened: Product, columns: [Text], template: cli.File) {
-  claim print("{given.title()} on {template}: SHORTENED") called
+pub fn print_shortened(
+  given: Product,
+  shortened: Product,
+  columns: [Text],
+  template_file: cli.File,
+) {
+  claim print("{given.title()} on {template_file}: SHORTENED") called
   claim every column, cell in shortened.cells {
     cell == given.cells.get(column)
       or column < columns.size and print("  {columns[column]} is now \"{cell}\"") called
   }
 
-  print("{given.title()} on {template}: SHORTENED")
+  print("{given.title()} on {template_file}: SHORTENED")
   for column, cell in shortened.cells {
     if cell != given.cells[column] { print("  {columns[column]} is now \"{cell}\"") }
   }
@@ -156,8 +168,8 @@ pub fn summary(refused_count: Int, product_count: Int) -> Text {
   "{checked} checked, {refused_count.with_commas()} won't print cleanly"
 }
 
-pub fn list_total(at: Size, template: cli.File, product_count: Int) -> Text {
-  "list {at + 1} ({template}): {product_count.with_noun("product", "products")}"
+pub fn list_total(at: Size, template_file: cli.File, product_count: Int) -> Text {
+  "list {at + 1} ({template_file}): {product_count.with_noun("product", "products")}"
 }
 
 pub fn plan_summary(shortened_count: Int, refused_count: Int, product_count: Int) -> Text {
