@@ -30,8 +30,8 @@ data Canvas { width: Int, height: Int, rows: List<List<Char>> }
 // `faults` are the ones that were found in this label.
 pub fn draw(label: Label, faults: [Fault]) -> List<Text> {
   fields = label.marks.filter_map(mark => visible_part(mark, label.bounds))
-  clashes = faults.flat_map(fault => clashing_areas(fault, label.marks))
-  scale = choose_scale(label.bounds, fields, has_clash: not clashes.is_empty())
+  has_clash = faults.any(fault => fault is :collides(_, _) | :enters_margin(_, _))
+  scale = choose_scale(label.bounds, fields, has_clash)
   area = scale.cells(label.bounds)
   var canvas = Canvas(area.right, area.bottom)
   for mark in label.marks {
@@ -45,9 +45,16 @@ pub fn draw(label: Label, faults: [Fault]) -> List<Text> {
     canvas.flag_edges(mark.reserved, label.bounds, scale.cells(mark.reserved))
   }
 
-  for clash in clashes {
-    on_label = shared(clash, label.bounds) else continue
-    canvas.fill(canvas.nearest(scale.cells(on_label)), '#')
+  for fault in faults {
+    match fault {
+      :collides(first, second) => {
+        canvas.flag_clash(label.marks[first], label.marks[second], label.bounds, scale)
+        canvas.flag_clash(label.marks[second], label.marks[first], label.bounds, scale)
+      }
+      :enters_margin(at, barcode) =>
+        canvas.flag_clash(label.marks[at], label.marks[barcode], label.bounds, scale)
+      else => {}
+    }
   }
 
   canvas.rows.map(row => {
@@ -55,22 +62,6 @@ pub fn draw(label: Label, faults: [Fault]) -> List<Text> {
     for char in row { line.push_char(char) }
     line
   })
-}
-
-// Where one of a clash's fields prints in what the other reserves, which may be off the label.
-fn clashing_areas(fault: Fault, marks: [Mark]) -> List<Rect> {
-  match fault {
-    :collides(first, second) => [
-      intrusion(marks[first], marks[second]),
-      intrusion(marks[second], marks[first]),
-    ]
-    :enters_margin(at, barcode) => [intrusion(marks[at], marks[barcode])]
-    else => []
-  }
-}
-
-fn intrusion(mark: Mark, other: Mark) -> Rect {
-  shared(mark.ink, other.reserved) else panic("the fields of a clash overlap")
 }
 
 fn shared(a: Rect, b: Rect) -> Rect? {
@@ -250,6 +241,12 @@ fn Canvas.flag_edges(edit self, rect: Rect, bounds: Rect, cells: Rect) {
     if rect.top < bounds.top { @rows[0][x + 1] = '!' }
     if rect.bottom > bounds.bottom { @rows[@height + 1][x + 1] = '!' }
   }
+}
+
+// Shows where `mark` prints in what `other` reserves, as far as that's on the label.
+fn Canvas.flag_clash(edit self, mark: Mark, other: Mark, bounds: Rect, scale: Scale) {
+  clash = shared(mark.ink, other.reserved) else panic("the fields of a clash overlap")
+  if shared(clash, bounds) is some(part) { @fill(@nearest(scale.cells(part)), '#') }
 }
 
 fn Canvas.draw_ink(edit self, field: Visible, cells: Rect) {
