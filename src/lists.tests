@@ -24,7 +24,8 @@ test "every cell reads back exactly, in the header too" (
   columns = copy [cell_of(header), "last"][..width]
   rows = cells.map(cell => List.filled(width, cell_of(cell)))
   placements = rows.map(row => Placement { given: product_of(row), outcome: :refused })
-  expect csv.rows(text_of_list(none, placements, columns, omitted: []), ',') == [columns] + rows
+  lists = Lists { placements, columns, omitted: [], form_count: 1 }
+  expect csv.rows(lists.text_of(:refused), ',') == [columns] + rows
 }
 
 data Column { cell: List<Awkward>, is_omitted: Bool }
@@ -47,15 +48,17 @@ test "the columns that aren't omitted keep their order, and their cells" (
     }
   }
 
-  placement = Placement { given: product_of(cells), outcome: :as_given(0) }
-  expect csv.rows(text_of_list(0, [placement], columns, omitted), ',') == [kept_columns, kept_row]
+  placements = [Placement { given: product_of(cells), outcome: :as_given(0) }]
+  lists = Lists { placements, columns, omitted, form_count: 1 }
+  expect csv.rows(lists.text_of(:numbered(0)), ',') == [kept_columns, kept_row]
 }
 
 // A program that saves two lists in run/, with its argument as the product in each.
 fn save_argument() -> u8 {
   given = product_of(Env.args().map(argument => "{argument}"))
   placements = [Placement { given, outcome: :as_given(0) }, Placement { given, outcome: :refused }]
-  save("run", placements, ["name"], [], 1) catch e {
+  columns: List<Text> = ["name"]
+  Lists { placements, columns, omitted: [], form_count: 1 }.save("run") catch e {
     return match e {
       FolderExists(_) => io.report(2, "exists")
       Unwritable(unwritable) => io.report(4, "{unwritable.why}")

@@ -3,7 +3,7 @@
 import cli
 import ./exit { Stopped, bad_file }
 import ./form { Form }
-import ./lists
+import ./lists { Lists }
 import ./load { load_form, load_products, load_words }
 import ./omit
 import ./plan { Placement }
@@ -38,25 +38,25 @@ pub fn run_plan(products_file: cli.File, template_files: [cli.File], planning: P
   }
 
   // That plan is the one that's saved, and the one that's reported.
-  claim before lists.save(folder, placements, columns, _, form_count) {
+  claim before Lists.save(saved, folder) {
     planning.out is some(out)
       and folder == out.path()
-      and form_count == template_files.size
-      and plan.place_all returned placements
-      and any load_products(_) returned list { columns == list.columns }
+      and saved.form_count == template_files.size
+      and plan.place_all returned saved.placements
+      and any load_products(_) returned list { saved.columns == list.columns }
   }
 
   // The lists lose just the columns that were named, and none that they need in order to print.
-  claim before lists.save(_, placements, columns, omitted, _) {
-    omit.are_positions_of(omitted, planning.omit, columns)
+  claim before Lists.save(saved, _) {
+    omit.are_positions_of(saved.omitted, planning.omit, saved.columns)
       and any plan.place_all(_, forms, _) returned planned {
-        planned == placements and omit.keeps_what_prints(omitted, forms, placements)
+        planned == saved.placements and omit.keeps_what_prints(saved.omitted, forms, planned)
       }
   }
 
   // No second column of the same name can carry the costs out.
-  claim before lists.save(_, _, columns, omitted, _) {
-    every column, name in columns { omitted.has(column) == planning.omit.has(name) }
+  claim before Lists.save(saved, _) {
+    every column, name in saved.columns { saved.omitted.has(column) == planning.omit.has(name) }
   }
 
   // A name that's wrong stops the run, even if nothing is to be saved.
@@ -72,7 +72,7 @@ pub fn run_plan(products_file: cli.File, template_files: [cli.File], planning: P
 
   // Nothing is printed unless every file was good, and the lists that were asked for are saved.
   claim if fails { Console.print never called }
-  claim before Console.print(_) { planning.out is none or lists.save returned _ }
+  claim before Console.print(_) { planning.out is none or Lists.save returned _ }
 
   list = load_products(products_file)
   forms = template_files.map(file => load_form(file, list.columns))
@@ -92,7 +92,7 @@ pub fn run_plan(products_file: cli.File, template_files: [cli.File], planning: P
   }
 
   if planning.out is some(folder) {
-    save_lists(folder, placements, list.columns, omitted, forms.size)
+    save_lists(Lists { placements, columns: list.columns, omitted, form_count: forms.size }, folder)
   }
 
   report_plan(placements, list.columns, forms, template_files)
@@ -102,14 +102,8 @@ fn bad_omit(why: Str) -> Stopped {
   Stopped { exit_code: exit.bad_input, message: "--omit: {why}" }
 }
 
-fn save_lists(
-  folder: cli.File,
-  placements: [Placement],
-  columns: [Text],
-  omitted: [Size],
-  form_count: Size,
-) {
-  lists.save(folder.path(), placements, columns, omitted, form_count) catch e {
+fn save_lists(to_save: Lists, folder: cli.File) {
+  to_save.save(folder.path()) catch e {
     fail match e {
       lists.FolderExists(_) => bad_file(folder, "it already exists")
       lists.Unwritable(unwritable) => Stopped {
