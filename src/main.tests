@@ -23,6 +23,38 @@ pub fn turn_old_box() {
   OldModule.read.answer_next(turned)
 }
 
+// The help is made from comments in the code, so a careless edit to one of those would change it.
+test "--help describes each command and each option" {
+  expect labels("--help") == 0 and Stdout.out == """
+    usage: labels COMMAND
+    Checks shelf label templates.
+      check PRODUCTS TEMPLATES...    name the products that won't print cleanly
+      preview PRODUCTS TEMPLATES...  draw each label as text
+      compare TEMPLATES...           compare every box with the old reader's
+      plan PRODUCTS TEMPLATES...     split the products among templates
+      -h, --help
+
+    """
+
+  expect labels("preview --help") == 0 and Stdout.out == """
+    usage: labels preview [options] PRODUCTS TEMPLATES...
+    draw each label as text
+      --only PRODUCT  just the product whose first cell is this
+      -h, --help
+
+    """
+
+  expect labels("plan --help") == 0 and Stdout.out == """
+    usage: labels plan [options] PRODUCTS TEMPLATES...
+    split the products among templates
+      --shorten WORDS  a CSV of column,long,short, for products that fit no template
+      --out FOLDER     a new folder, for each template's list and the list of refused products
+      --omit COLUMN    a column to leave out of the numbered lists (can be repeated)
+      -h, --help
+
+    """
+}
+
 test "lost output exits with 4, whatever the verdict was" {
   command = each(
     "check list shelf",

@@ -12,9 +12,9 @@ import ./verdict { has_bad_barcode, is_clean }
 import ./words { Word }
 
 pub data Planning {
-  shorten: cli.File?,  // a CSV of column,long,short, for products that fit no template_file
-  out: cli.File?,  // a new folder, for each template_file's list and the list of refused products
-  omit: List<Text>,  // a column to leave out of the numbered lists
+  shorten: cli.File?,  // a CSV of column,long,short, for products that fit no template
+  out: cli.File?,      // a new folder, for each template's list and the list of refused products
+  omit: List<Text>,    // a column to leave out of the numbered lists
 }
 
 pub Planning is cli.Cli {
