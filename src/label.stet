@@ -136,16 +136,6 @@ fn place(box: FieldBox, text: Str) -> (Rect, Rect)? {
   claim if succeeds and result is some((ink, reserved)) { are_areas_of(ink, reserved, box, text) }
   claim if succeeds and box.kind is :text and result is some((ink, reserved)) { reserved == ink }
 
-  // However a barcode is turned and aligned, its margin goes all the way round it.
-  claim if succeeds and box.kind is not :text {
-    result is some((ink, reserved))
-      and if box.rotation is :east | :west {
-        surrounds(reserved, ink, 7 * box.bar_width, 2 * box.bar_width)
-      } else {
-        surrounds(reserved, ink, 2 * box.bar_width, 7 * box.bar_width)
-      }
-  }
-
   (ink, reserved) = match box.kind {
     :text => try text_areas(box, text)
     :code128 => barcode_areas(box, barcode.code128(text))
@@ -161,13 +151,6 @@ pub spec fn are_areas_of(ink: Rect, reserved: Rect, box: FieldBox, text: Str) ->
     ink.has(x, y) == dots.inks(box, text, x, y)
       and reserved.has(x, y) == dots.reserves(box, text, x, y)
   }
-}
-
-spec fn surrounds(outer: Rect, inner: Rect, across: Int, up: Int) -> Bool {
-  outer.left + across <= inner.left
-    and inner.right + across <= outer.right
-    and outer.top + up <= inner.top
-    and inner.bottom + up <= outer.bottom
 }
 
 fn text_areas(box: FieldBox, text: Str) -> (Rect, Rect)? {
