@@ -13,7 +13,7 @@ pub spec fn can_draw(box: FieldBox, text: Str) -> Bool {
   }
 }
 
-pub spec fn is_blank(box: FieldBox, text: Str) -> Bool {
+pub spec fn is_blank_text(box: FieldBox, text: Str) -> Bool {
   box.kind is :text and not font.has_ink(chars_of(text))
 }
 

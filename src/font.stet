@@ -46,10 +46,11 @@ pub spec fn has_all(chars: [Char]) -> Bool {
   every char in chars { widths.has(char) }
 }
 
-pub spec fn is_space(char: Char) -> Bool { Int(char) == 0x20 or Int(char) == 0xa0 }
+// The claims go by this and not by `is_space`, so that a slip in either breaks a proof.
+pub spec fn counts_as_space(char: Char) -> Bool { Int(char) == 0x20 or Int(char) == 0xa0 }
 
 pub spec fn has_ink(chars: [Char]) -> Bool {
-  any char in chars { not is_space(char) }
+  any char in chars { not counts_as_space(char) }
 }
 
 // Each character takes a whole number of dots, rounded up.
@@ -59,12 +60,12 @@ pub spec fn length_of(chars: [Char], type_size: Int) -> Int {
 
 // The ink runs from the first character that isn't a space to the last one.
 pub spec fn ink_start_of(chars: [Char], type_size: Int) -> Int {
-  first = chars.find_where(char => not is_space(char)) else return 0
+  first = chars.find_where(char => not counts_as_space(char)) else return 0
   length_of(chars[..first], type_size)
 }
 
 pub spec fn ink_end_of(chars: [Char], type_size: Int) -> Int {
-  last = chars.find_last_where(char => not is_space(char)) else return 0
+  last = chars.find_last_where(char => not counts_as_space(char)) else return 0
   length_of(chars[..last + 1], type_size)
 }
 
@@ -92,7 +93,7 @@ pub fn measure(text: Str, type_size: Length) -> Extent {
     width = widths.get(char) else fail MissingGlyph { char }
     start = length
     length += (width * type_size).ceil_div(1000)
-    if is_blank(char) { continue }
+    if is_space(char) { continue }
     if ink_end == 0 { ink_start = start }
     ink_end = length
   }
@@ -100,4 +101,5 @@ pub fn measure(text: Str, type_size: Length) -> Extent {
   Extent { length, ink_start, ink_end }
 }
 
-pub fn is_blank(char: Char) -> Bool { char is ' ' | '\u{a0}' }
+// A space, or a no-break space. It has a width, but no ink.
+pub fn is_space(char: Char) -> Bool { char is ' ' | '\u{a0}' }

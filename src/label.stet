@@ -70,7 +70,7 @@ pub spec fn is_kept(
   slot = form.slots.get(at) else return false
   text = text_of(slot.pieces, product)
   if dots.can_draw(slot.box, text) {
-    dots.is_blank(slot.box, text) or any mark in marks { mark.field.slot == at }
+    dots.is_blank_text(slot.box, text) or any mark in marks { mark.field.slot == at }
   } else {
     any each in unprintable { each.field.slot == at }
   }
@@ -132,7 +132,7 @@ pub fn can_place(slot: Slot, product: Product) -> Bool {
 // Returns a field's ink and what it reserves, or none if it's blank text.
 fn place(box: FieldBox, text: Str) -> (Rect, Rect)? {
   claim succeeds == dots.can_draw(box, text)
-  claim if succeeds { (result is none) == dots.is_blank(box, text) }
+  claim if succeeds { (result is none) == dots.is_blank_text(box, text) }
   claim if succeeds and result is some((ink, reserved)) { are_areas_of(ink, reserved, box, text) }
   claim if succeeds and box.kind is :text and result is some((ink, reserved)) { reserved == ink }
 

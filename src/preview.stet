@@ -112,8 +112,8 @@ fn visible_chars(mark: Mark, bounds: Rect) -> List<Char> {
 
 fn inked_chars(mark: Mark) -> List<Char> {
   chars = mark.field.text.char_list()
-  first = chars.find_where(char => not font.is_blank(char)) else panic("a mark isn't blank")
-  last = chars.find_last_where(char => not font.is_blank(char)) else panic("a mark isn't blank")
+  first = chars.find_where(char => not font.is_space(char)) else panic("a mark isn't blank")
+  last = chars.find_last_where(char => not font.is_space(char)) else panic("a mark isn't blank")
   chars[first..last + 1]
 }
 
@@ -280,7 +280,7 @@ fn spread(chars: [Char], length: Int) -> List<(Int, Char)> {
   }
 
   var placed = List<(Int, Char)>(), start = 0
-  for word in chars.split_where(font.is_blank) {
+  for word in chars.split_where(font.is_space) {
     for at, char in word {
       twice_middle = 2 * start + word.size
       shift = twice_middle * (length - chars.size) / (2 * chars.size)
