@@ -93,8 +93,13 @@ pub fn find(label: Label) -> List<Fault> {
   found
 }
 
+// The next three say when `find` comes to a fault. Its loops' invariants need them to say which
+// faults have been found so far, and so to prove that none is missed.
+
+// These are looked for last, since a report gives them after the label's other faults.
 spec fn is_of_size(fault: Fault) -> Bool { fault is :too_narrow(_) | :too_short(_) }
 
+// The mark whose turn finds the fault. It's -1 for one that's found before any mark's turn.
 spec fn last_mark(fault: Fault) -> Int {
   match fault {
     :unprintable(_) => -1
@@ -103,6 +108,7 @@ spec fn last_mark(fault: Fault) -> Int {
   }
 }
 
+// The earlier mark of a clash. It's -1 for a fault of one field, which needs no comparison.
 spec fn other_mark(fault: Fault) -> Int {
   match fault {
     :collides(first, second) | :enters_margin(first, second) => min(first, second)
