@@ -4,6 +4,7 @@ import ./commands { Align, BarWidth, Command, Dpi, Field, Number, Points, Rotati
 import ./meaning { Spot, in_dots, spot }
 import ./syntax { Parser }
 import ./template { Coordinate, FieldBox, Length, Mistake, Point, Reason, Template }
+import ./units { to_dots }
 
 // Everything that one command leaves for the next.
 data Pen {
@@ -165,20 +166,8 @@ fn Pen.box(self, field: Field, line: Int) -> FieldBox {
   }
 }
 
-fn Pen.dots(self, length: Number) -> Int { to_dots(length, @unit, @dpi) }
-
 // The old reader rounds each length by itself, and not their total, so this has to as well.
-pub fn to_dots(length: Number, unit: Unit, dpi: Dpi) -> Int {
-  claim result == in_dots(length, unit, dpi)
-
-  per_inch: Int = match unit {
-    :dots => return length
-    :tenth_mm => 254
-    :hundredth_inch => 100
-  }
-
-  Int(length).mul_div(dpi, per_inch, :half_up) else panic("four digits can't overflow")
-}
+fn Pen.dots(self, length: Number) -> Int { to_dots(length, @unit, @dpi) }
 
 // Unlike a length, a type size rounds down.
 fn type_dots(points: Points, dpi: Dpi) -> Length { points * dpi / 72 }

@@ -2,7 +2,7 @@
 
 import ./commands { Dpi, Kind }
 import ./meaning { in_dots }
-import ./reader
+import ./units
 
 // A narrow bar is W x 25.4 / dpi millimeters wide, and that isn't rounded.
 pub spec fn is_wide_enough(kind: Kind, bar_width: Int, dpi: Int) -> Bool {
@@ -32,7 +32,7 @@ pub fn least_bar_width(kind: Kind, dpi: Dpi) -> Int {
 pub fn least_height(dpi: Dpi) -> Int {
   claim result == in_dots(50, :tenth_mm, dpi)
 
-  reader.to_dots(50, :tenth_mm, dpi)
+  units.to_dots(50, :tenth_mm, dpi)
 }
 
 // The harms that rounding could do: bars of a true 5 mm are never refused, and none that pass are
