@@ -33,6 +33,7 @@
 - Fields that only touch each other, a margin or the edge are fine.
 - Two barcodes may share a margin, if neither's bars enter it.
 - Code 128 holds printable ASCII. An EAN-13 needs all 13 digits and the right check digit. Twelve aren't completed, since a spreadsheet may have dropped a leading zero.
+- A margin isn't named in a fault where the bars themselves cross an edge, or are hit by the same field.
 - A field that can't be drawn is left out of the preview, and isn't checked for clashes or for its size.
 - A barcode that's too small is still drawn, and checked for edges and clashes. Its lines follow all of the label's other faults, in the template's order, with narrow before short. Each gives the least that would pass at the template's dpi.
 
@@ -47,7 +48,7 @@
 - A row of WORDS replaces `long` where it has a space or the cell's end on both sides, as the cell was before that row. Two matches may share the space between them. The lengths of `long` and `short` are counted in Unicode code points.
 - Shortened cells are put back from left to right, wherever the product stays clean on the template that took it. If no shortening fits, the product is refused as given.
 - A product's `BAD BARCODE` blocks come at its place in the report, in the templates' order, before its `SHORTENED` line. Each gives its barcodes in the template's order. A refused product has none.
-- Naming a column twice for `--omit` is the same as naming it once.
+- The columns that `--omit` leaves keep their order. Naming a column twice is the same as naming it once.
 - An empty folder, a file or a link with FOLDER's name counts as FOLDER existing. The folder above it has to exist, or `plan` exits with 4.
 - FOLDER appears with all of its lists or not at all, before the report is printed. If it can't be written, there's no report.
 - A list's rows end in LF. Its cells are quoted only where CSV needs it, and one that a spreadsheet would take for a formula is left as it is.
